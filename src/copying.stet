@@ -1,0 +1,67 @@
+// The ways to copy a tree, and the space that each one takes for a file's data.
+import ./blocks { BlockSize, ByteCount, DataMap }
+
+pub table Method | keeps_holes: Bool | keeps_links: Bool | example: Str {
+  plain          | false             | false             | "rsync -a"
+  links          | false             | true              | "rsync -aH"
+  sparse         | true              | false             | "cp -r"
+  archive        | true              | true              | "cp -a"
+}
+
+// A symbolic link holds the size of its target's path. Pipes, sockets and devices are special.
+pub type Kind = file(DataMap) | folder | symlink(ByteCount) | special
+
+pub type NameCount = Int where 1 <= it
+
+// One thing in the source tree, however many hard links lead to it.
+pub data Item {
+  path: Text,  // the first of its names
+  kind: Kind,
+  on_disk: i128,          // the space that it takes at the source
+  names: NameCount = 1,   // its names inside the tree
+  name_bytes: ByteCount,  // the total length of those names, without their folders
+}
+
+// Returns the number of separate files that the item becomes.
+pub fn Method.copies(self, item: Item) -> Int {
+  if @keeps_links { 1 } else { item.names }
+}
+
+// Returns the number of blocks in one copy of a file.
+pub fn Method.blocks(self, map: DataMap, block_size: BlockSize) -> Int {
+  if @keeps_holes { map.touched_blocks(block_size) } else { map.all_blocks(block_size) }
+}
+
+// Returns the space that the item's data takes at the destination.
+pub fn Method.data_bytes(self, item: Item, block_size: BlockSize) -> i128 {
+  claim if item.kind is :file(map) {
+    result
+      == block_size * match self {
+        :plain => map.all_blocks(block_size) * item.names
+        :links => map.all_blocks(block_size)
+        :sparse => map.touched_blocks(block_size) * item.names
+        :archive => map.touched_blocks(block_size)
+      }
+  } else {
+    result == 0
+  }
+
+  // No method is given less room than the data itself.
+  claim if item.kind is :file(map) {
+    result >= map.regions.sum(region => region.end - region.start)
+  }
+
+  :file(map) = item.kind else return 0
+  i128(@blocks(map, block_size)) * block_size * @copies(item)
+}
+
+// A file that's taken to have no holes gets room for its whole size, whatever the method.
+pub proof fn full_files_get_full_room(
+  method: Method,
+  item: Item,
+  size: ByteCount,
+  block_size: BlockSize,
+) {
+  require item.kind is :file(map) and map == DataMap.full(size)
+  claim method.data_bytes(item, block_size) >= size * method.copies(item)
+}
