@@ -11,7 +11,7 @@ pub table Method | keeps_holes: Bool | keeps_links: Bool | example: Str {
 // A symbolic link holds the size of its target's path. Pipes, sockets and devices are special.
 pub type Kind = file(DataMap) | folder | symlink(ByteCount) | special
 
-pub type NameCount = Int where 1 <= it
+pub type NameCount = Size where 1 <= it
 
 // One thing in the source tree, however many hard links lead to it.
 pub data Item {

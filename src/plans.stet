@@ -1,0 +1,92 @@
+// Adds up what a tree needs under one copying method, and decides whether that fits.
+import ./blocks { BlockSize, ByteCount }
+import ./copying { Item, Method }
+import ./overhead
+
+pub type FileCount = Int where 0 <= it, "can't be negative"
+
+pub data Destination {
+  block_size: BlockSize,
+  free: ByteCount,
+  max_file_size: ByteCount? = none,
+  max_files: FileCount? = none,  // Folders and links count too, since each takes an inode.
+}
+
+// It's the file's length that counts, and not the space that it takes.
+pub fn Destination.is_too_large(self, item: Item) -> Bool {
+  item.kind is :file(map) and @max_file_size is some(limit) and map.size > limit
+}
+
+pub type Answer = yes | unsure | no
+
+pub table Verdict | answer: Answer {
+  fits            | :yes
+  tight           | :unsure  // It fits with the low end of the overhead, but not the high end.
+  partly_unseen   | :unsure
+  no_room         | :no
+  too_many_files  | :no
+  file_too_large  | :no
+}
+
+// Running totals, so that a tree needn't be kept in memory. Sparse files are free to make, so a
+// total can pass 64 bits.
+pub type Plan {
+  pub readonly method: Method,
+  pub readonly destination: Destination,
+  pub readonly data: i128 = 0,
+  pub readonly low_overhead: i128 = 0,
+  pub readonly high_overhead: i128 = 0,
+  pub readonly files: i128 = 0,
+  has_oversized_file: Bool = false,
+  items: ProofOnly<List<Item>> = proof_only([]),
+}
+  claim @data == @items.sum(item => @method.data_bytes(item, @destination.block_size))
+  claim @low_overhead == @items.sum(item => overhead.low(@method, item))
+  claim @high_overhead == @items.sum(item => overhead.high(@method, item, @destination.block_size))
+  claim @files == @items.sum(item => @method.copies(item))
+  claim @has_oversized_file == @items.any(item => @destination.is_too_large(item))
+  claim 0 <= @low_overhead <= @high_overhead
+
+pub fn Plan.new(method: Method, destination: Destination) -> Plan {
+  claim result.method == method and result.destination == destination and result.items.is_empty()
+
+  Plan { method, destination }
+}
+
+pub fn Plan.add(edit self, item: Item) {
+  claim @items == old @items + [item]
+  claim @method == old @method and @destination == old @destination
+
+  @data += @method.data_bytes(item, @destination.block_size)
+  @low_overhead += overhead.low(@method, item)
+  @high_overhead += overhead.high(@method, item, @destination.block_size)
+  @files += @method.copies(item)
+  if @destination.is_too_large(item) { @has_oversized_file = true }
+  @items = proof_only(@items + [item])
+}
+
+pub fn Plan.least_need(self) -> i128 { @data + @low_overhead }
+
+pub fn Plan.most_need(self) -> i128 { @data + @high_overhead }
+
+// `saw_everything` is false if part of the tree couldn't be read, and so wasn't added.
+pub fn Plan.verdict(self, saw_everything: Bool) -> Verdict {
+  spec breaks_size_limit = any item in @items {
+    item.kind is :file(map) and @destination.max_file_size is some(limit) and map.size > limit
+  }
+
+  spec breaks_a_limit =
+    breaks_size_limit or (@destination.max_files is some(most) and @files > most)
+
+  // A file above the size limit fails the plan, whatever the total.
+  claim (result == :file_too_large) == breaks_size_limit
+  claim (result.answer == :no) == (breaks_a_limit or @data + @low_overhead > @destination.free)
+  claim (result.answer == :yes)
+    == (saw_everything and not breaks_a_limit and @data + @high_overhead <= @destination.free)
+
+  if @has_oversized_file { return :file_too_large }
+  if @destination.max_files is some(max_files) and @files > max_files { return :too_many_files }
+  if @least_need() > @destination.free { return :no_room }
+  if not saw_everything { return :partly_unseen }
+  if @most_need() > @destination.free { :tight } else { :fits }
+}

@@ -1,0 +1,48 @@
+import ./samples { full_file, other_item, sparse_file }
+
+fn plan_for(method: Method, destination: Destination, items: [Item]) -> Plan {
+  var plan = Plan(method, destination)
+  for item in items { plan.add(item) }
+  plan
+}
+
+const roomy = Destination { block_size: 4096, free: 1 << 50 }
+
+test "the verdict changes exactly at the two ends of the range" {
+  items = [full_file("a", 5000), full_file("b", 1)]
+  plan = plan_for(:plain, roomy, items)
+  expect plan.data == 3 * 4096
+
+  least = Int(plan.least_need())
+  most = Int(plan.most_need())
+  (free, verdict) = each(
+    (least - 1, Verdict.no_room),
+    (least, Verdict.tight),
+    (most - 1, Verdict.tight),
+    (most, Verdict.fits),
+  )
+
+  expect plan_for(:plain, Destination { ..roomy, free }, items).verdict(true) == verdict
+}
+
+test "a file above the size limit fails every plan, even if it's all holes" {
+  method = each(Method.all)
+  limited = Destination { ..roomy, max_file_size: 1000 }
+  expect plan_for(method, limited, [sparse_file("a", 1000, [])]).verdict(true) == :fits
+  expect plan_for(method, limited, [sparse_file("a", 1001, []), full_file("b", 1)])
+      .verdict(each(true, false))
+    == :file_too_large
+}
+
+test "hard links that are split count against the limit on files" {
+  limited = Destination { ..roomy, max_files: 2 }
+  items = [other_item("top", :folder), full_file("a", 1, names: 2)]
+  expect plan_for(:links, limited, items).verdict(true) == :fits
+  expect plan_for(:plain, limited, items).verdict(true) == :too_many_files
+}
+
+test "a tree that was only partly seen may fail, but never fits" {
+  items = [full_file("a", 1)]
+  expect plan_for(:plain, roomy, items).verdict(false) == :partly_unseen
+  expect plan_for(:plain, Destination { ..roomy, free: 0 }, items).verdict(false) == :no_room
+}
