@@ -1,0 +1,44 @@
+// All that's learned from one walk: a plan for each method, and what the source holds.
+import ./copying { Item, Method }
+import ./plans { Answer, Destination, Plan, Verdict }
+
+pub type Forecast {
+  pub readonly destination: Destination,
+  pub readonly plans: List<Plan>,
+  pub readonly folders: Int = 0,
+  pub readonly files: Int = 0,  // all but the folders, with each hard link counted
+  pub readonly on_disk: i128 = 0,
+  pub readonly unreadable: Size = 0,
+}
+
+pub fn Forecast.new(destination: Destination, methods: [Method]) -> Forecast {
+  claim result.plans == methods.map(method => Plan(method, destination))
+
+  Forecast { destination, plans: methods.map(method => Plan(method, destination)) }
+}
+
+pub fn Forecast.add(edit self, item: Item) {
+  for edit plan in @plans { plan.add(item) }
+  if item.kind is :folder { @folders += 1 } else { @files += item.names }
+  @on_disk += item.on_disk
+}
+
+pub fn Forecast.add_unreadable(edit self) {
+  claim @unreadable > 0
+
+  @unreadable += 1
+}
+
+pub fn Forecast.verdict(self, plan: Plan) -> Verdict { plan.verdict(@unreadable == 0) }
+
+// Returns the best answer that any of the methods gets.
+pub fn Forecast.answer(self) -> Answer {
+  claim (result == :yes) == any plan in @plans { @verdict(plan) == :fits }
+  claim (result == :no) == every plan in @plans { @verdict(plan).answer == :no }
+
+  // Nobody starts a copy on the strength of a tree that was only partly seen.
+  claim if @unreadable > 0 { result != :yes }
+
+  if @plans.any(plan => @verdict(plan).answer == :yes) { return :yes }
+  if @plans.any(plan => @verdict(plan).answer == :unsure) { :unsure } else { :no }
+}
