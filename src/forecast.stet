@@ -8,6 +8,7 @@ pub type Forecast {
   pub readonly folders: Int = 0,
   pub readonly files: Int = 0,  // all but the folders, with each hard link counted
   pub readonly on_disk: i128 = 0,
+  pub readonly unmapped: Size = 0,
   pub readonly unreadable: Size = 0,
 }
 
@@ -22,6 +23,8 @@ pub fn Forecast.add(edit self, item: Item) {
   if item.kind is :folder { @folders += 1 } else { @files += item.names }
   @on_disk += item.on_disk
 }
+
+pub fn Forecast.add_unmapped(edit self) { @unmapped += 1 }
 
 pub fn Forecast.add_unreadable(edit self) {
   claim @unreadable > 0

@@ -1,5 +1,6 @@
 import cli
 import io
+import system
 import ./copying { Method }
 import ./forecast { Forecast }
 import ./plans { Answer, Destination, FileCount }
@@ -49,6 +50,10 @@ fn make_forecast(options: Options) -> Forecast {
   var forecast = Forecast(options.destination(), methods)
   survey.walk(options.source.path(), finding => match finding {
     :item(item) => forecast.add(item)
+    :unmapped(path, problem) => {
+      Log.line("willitfit: {path}: can't map its holes: {system.unquoted_line(problem)}")
+      forecast.add_unmapped()
+    }
     :unreadable(e) => {
       Log.line("willitfit: {e}")
       forecast.add_unreadable()

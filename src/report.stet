@@ -12,6 +12,10 @@ fn summary(forecast: Forecast, style: Style) -> Text {
   files = forecast.files.with_noun("file", "files")
   folders = forecast.folders.with_noun("folder", "folders")
   var text = "Source:      {files} and {folders}, taking {style.show(forecast.on_disk)}\n"
+  if forecast.unmapped > 0 {
+    text += "Unmapped:    {forecast.unmapped.with_noun("file", "files")}, counted as full\n"
+  }
+
   if forecast.unreadable > 0 {
     text += "Unreadable:  {forecast.unreadable.with_noun("name", "names")}, so the need may be higher\n"
   }

@@ -4,10 +4,13 @@ import file_trees
 import io
 import system
 import unix { Metadata }
-import ./blocks { DataMap }
 import ./copying { Item, Kind }
+import ./holes
 
-pub type Finding = item(Item) | unreadable(io.Error)
+pub type Finding =
+  | item(Item)
+  | unmapped(path: Text, problem: Text)  // The file is also reported as an item, without holes.
+  | unreadable(io.Error)
 
 const stat_block_bytes = 512  // the unit of st_blocks, on every file system
 
@@ -17,13 +20,13 @@ type Linked = Map<(Int, Int), Item>  // by device and inode
 // Fails only if `source` itself can't be read. It may be a link, but no link below it is followed.
 pub fn walk(source: Path, report: fn(Finding)) {
   top = file_details.metadata(source, true) else fail io.error(source, :missing)
-  report(:item(describe("", top)))
+  report(:item(describe(source, "", top, report)))
   if top.kind != :folder { return }
 
   var linked = Linked()
   file_trees.walk_in(io.Folder.open_to_read(source), entry => {
     match entry.event {
-      :found(_) => visit(entry, edit linked, report)
+      :found(_) => visit(source, entry, edit linked, report)
       :failed(e) => report(:unreadable(file_trees.error_at(entry, e)))
       :leaving(_) => {}
     }
@@ -34,32 +37,37 @@ pub fn walk(source: Path, report: fn(Finding)) {
   for _, item in linked { report(:item(item)) }
 }
 
-fn visit(entry: file_trees.WalkEntry, edit linked: Linked, report: fn(Finding)) {
+fn visit(source: Path, entry: file_trees.WalkEntry, edit linked: Linked, report: fn(Finding)) {
   found = file_trees.metadata_of(entry) catch e { return report(:unreadable(e)) }
   metadata = found else return  // It has just been removed, so it won't be copied.
 
   identity = (metadata.device, metadata.inode)
   if metadata.kind == :folder or metadata.links <= 1 {
-    report(:item(describe(entry.relative_path, metadata)))
+    report(:item(describe(source, entry.relative_path, metadata, report)))
   } else if edit linked.get(identity) is some(item) {
     item.names += 1
     item.name_bytes += entry.name.size
   } else {
-    linked[identity] = describe(entry.relative_path, metadata)
+    linked[identity] = describe(source, entry.relative_path, metadata, report)
   }
 }
 
 // `below` is the path from the source, which is empty for the source itself.
-fn describe(below: [u8], metadata: Metadata) -> Item {
+fn describe(source: Path, below: [u8], metadata: Metadata, report: fn(Finding)) -> Item {
+  path: Text = if below.is_empty() { "." } else { system.decode_file_name(below) }
   kind: Kind = match metadata.kind {
-    :file | :unknown => :file(DataMap.full(metadata.size))
+    :file | :unknown => {
+      mapping = holes.map_file(source, below, metadata)
+      if mapping.problem is some(problem) { report(:unmapped(path, problem)) }
+      :file(take mapping.map)
+    }
     :folder => :folder
     :link => :symlink(metadata.size)
     :pipe | :socket | :char_device | :block_device => :special
   }
 
   Item {
-    path: if below.is_empty() { "." } else { system.decode_file_name(below) },
+    path,
     kind,
     on_disk: i128(metadata.blocks) * stat_block_bytes,
     name_bytes: (below.cut_last('/').1 else below).size,

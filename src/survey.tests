@@ -7,6 +7,7 @@ fn findings(source: Path) -> List<Text> {
   var lines = List<Text>()
   walk(source, finding => lines.push(match finding {
     :item(item) => "{item.path}: {kind_text(item.kind)} x{item.names}, {item.name_bytes}"
+    :unmapped(path, problem) => "{path}: {problem}"
     :unreadable(e) => "{e}"
   }))
 
