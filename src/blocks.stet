@@ -32,6 +32,9 @@ pub fn DataMap.full(size: ByteCount) -> DataMap {
   DataMap { size, regions: if size == 0 { [] } else { [Region { start: 0, end: size }] } }
 }
 
+// Returns the number of bytes that aren't in holes.
+pub fn DataMap.written_bytes(self) -> Int { @regions.sum(region => region.end - region.start) }
+
 // Whether some byte of a region lies in the block with that number.
 spec fn holds_data(regions: [Region], block_size: Int, block: Int) -> Bool {
   any region in regions {

@@ -17,6 +17,7 @@ data Options {
   max_file_size: WrittenSize?,  // the largest file that it can hold
   max_files: FileCount?,  // how many more files, folders and links it can hold
   method: Method?,  // judge only this way of copying
+  top: FileCount = 10,  // how many files to name in each list
   bytes: Bool,  // show sizes as exact numbers of bytes
 } where block_size.bytes >= 1, "--block-size must be at least one byte"
 
@@ -46,8 +47,7 @@ fn Options.destination(self) -> Destination {
 }
 
 fn make_forecast(options: Options) -> Forecast {
-  methods: List<Method> = if options.method is some(chosen) { [chosen] } else { Method.all }
-  var forecast = Forecast(options.destination(), methods)
+  var forecast = Forecast(options.destination(), options.method, options.top)
   survey.walk(options.source.path(), finding => match finding {
     :item(item) => forecast.add(item)
     :unmapped(path, problem) => {

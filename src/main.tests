@@ -17,9 +17,35 @@ test "the whole report" with scenarios {
       sparse   cp -r      kept    split  8.0 KiB  37 B to 12.7 KiB  yes: 1003.3 KiB to spare
       archive  cp -a      kept    kept   8.0 KiB  37 B to 12.7 KiB  yes: 1003.3 KiB to spare
 
+      Swelling under plain: 2 files
+       Growth   Here    There  Why            File
+      3.5 KiB  512 B  4.0 KiB  larger blocks  a
+      3.5 KiB  512 B  4.0 KiB  larger blocks  sub/b
+
       """
 
     expect run_command("top --free 1M") == CommandResult { stdout }
+  })
+}
+
+test "the files that swell most, and those that are too large, are named" with scenarios {
+  files: List<(Str, [u8])> = [("top/a", [0; 5000]), ("top/b", [0; 600]), ("top/c\n", [0; 1])]
+  scenarios.run(main, autostart: false, files: files, () => {
+    ran = run_command("top --free 1M --block-size 64K --max-file-size 1000 --top 2 --method links")
+    expect ran.stdout.ends_with("""
+      Above the size limit: 1 file
+         Size  File
+      4.9 KiB  a
+
+      Swelling under links: the top 2 of 3 files
+        Growth     Here     There  Why            File
+      63.5 KiB    512 B  64.0 KiB  larger blocks  c\u{fffd}
+      63.0 KiB  1.0 KiB  64.0 KiB  larger blocks  b
+
+      """)
+
+    expect run_command("top --free 1M --top 0").stdout
+      .ends_with("\nSwelling under plain: 3 files\n")
   })
 }
 

@@ -51,6 +51,5 @@ fn reserved_bytes(method: Method, map: DataMap, on_disk: i128) -> i128 {
   claim result >= 0
 
   if not method.keeps_holes { return 0 }
-  written = map.regions.sum(region => region.end - region.start)
-  max(min(on_disk, map.size) - written, 0)
+  max(min(on_disk, map.size) - map.written_bytes(), 0)
 }

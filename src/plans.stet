@@ -53,9 +53,14 @@ pub fn Plan.new(method: Method, destination: Destination) -> Plan {
   Plan { method, destination }
 }
 
+pub spec fn Plan.has_added(self, before: Plan, item: Item) -> Bool {
+  @items == before.items + [item]
+    and @method == before.method
+    and @destination == before.destination
+}
+
 pub fn Plan.add(edit self, item: Item) {
-  claim @items == old @items + [item]
-  claim @method == old @method and @destination == old @destination
+  claim @has_added(old self, item)
 
   @data += @method.data_bytes(item, @destination.block_size)
   @low_overhead += overhead.low(@method, item)

@@ -2,10 +2,15 @@
 import unicode
 import ./forecast { Forecast }
 import ./plans { Destination, Plan, Verdict }
+import ./ranking { Ranking }
 import ./sizes { Style }
+import ./swelling
 
 pub fn render(forecast: Forecast, style: Style) -> Text {
-  [summary(forecast, style), method_table(forecast, style)].join("\n")
+  var sections: List<Text> = [summary(forecast, style), method_table(forecast, style)]
+  if forecast.oversized.offered > 0 { sections.push(oversized_list(forecast.oversized, style)) }
+  if forecast.swollen.offered > 0 { sections.push(swollen_list(forecast, style)) }
+  sections.join("\n")
 }
 
 fn summary(forecast: Forecast, style: Style) -> Text {
@@ -66,4 +71,40 @@ fn explain(plan: Plan, verdict: Verdict, style: Style) -> Text {
   }
 
   "{verdict.answer.name}: {reason}"
+}
+
+fn oversized_list(oversized: Ranking, style: Style) -> Text {
+  var rows: List<List<Text>> = [["Size", "File"]]
+  for entry in oversized.best() { rows.push([style.show(entry.score), entry.item.path]) }
+  file_list("Above the size limit", oversized.offered, rows, [:right])
+}
+
+fn swollen_list(forecast: Forecast, style: Style) -> Text {
+  method = forecast.hungriest_method
+  var rows: List<List<Text>> = [["Growth", "Here", "There", "Why", "File"]]
+  for entry in forecast.swollen.best() {
+    causes = swelling.causes(method, entry.item, forecast.destination.block_size)
+    rows.push([
+      style.show(entry.score),
+      style.show(entry.item.on_disk),
+      style.show(entry.item.on_disk + entry.score),
+      causes.map(cause => cause.text).join(", "),
+      entry.item.path,
+    ])
+  }
+
+  file_list("Swelling under {method.name}", forecast.swollen.offered, rows, [
+    :right,
+    :right,
+    :right,
+  ])
+}
+
+// The first row is the heading. format_table makes control characters in a name safe to show.
+fn file_list(title: Str, total: Int, rows: [List<Text>], alignments: [unicode.Align]) -> Text {
+  shown = rows.size - 1
+  count = total.with_noun("file", "files")
+  if shown == 0 { return "{title}: {count}\n" }
+  scope: Text = if shown < total { "the top {shown} of {count}" } else { count }
+  "{title}: {scope}\n" + unicode.format_table(rows, alignments)
 }
