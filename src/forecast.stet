@@ -23,7 +23,7 @@ pub fn Forecast.new(destination: Destination, chosen: Method?, top: FileCount) -
   Forecast {
     destination,
     plans: methods.map(method => Plan(method, destination)),
-    hungriest_method: chosen else :plain,
+    hungriest_method: destination.effect_of(chosen else :plain),
     swollen: Ranking(top),
     oversized: Ranking(top),
   }

@@ -16,6 +16,8 @@ data Options {
   block_size: WrittenSize = WrittenSize { bytes: 4096 },  // its block or cluster size
   max_file_size: WrittenSize?,  // the largest file that it can hold
   max_files: FileCount?,  // how many more files, folders and links it can hold
+  no_holes: Bool,  // it can't keep holes, like FAT and exFAT
+  no_hard_links: Bool,  // it has no hard links, like FAT and exFAT
   method: Method?,  // judge only this way of copying
   top: FileCount = 10,  // how many files to name in each list
   bytes: Bool,  // show sizes as exact numbers of bytes
@@ -43,6 +45,8 @@ fn Options.destination(self) -> Destination {
     free: @free.bytes,
     max_file_size: @max_file_size?.bytes,
     max_files: @max_files,
+    has_holes: not @no_holes,
+    has_hard_links: not @no_hard_links,
   }
 }
 

@@ -10,6 +10,21 @@ pub data Destination {
   free: ByteCount,
   max_file_size: ByteCount? = none,
   max_files: FileCount? = none,  // Folders and links count too, since each takes an inode.
+  has_holes: Bool = true,
+  has_hard_links: Bool = true,
+}
+
+// Returns what a method amounts to here. A disk without holes fills them in, and says nothing.
+pub fn Destination.effect_of(self, method: Method) -> Method {
+  claim result.keeps_holes == (method.keeps_holes and @has_holes)
+  claim result.keeps_links == method.keeps_links
+
+  if @has_holes { method } else if method.keeps_links { :links } else { :plain }
+}
+
+// A disk without hard links doesn't split them, though. The copy fails as it tries to make one.
+fn Destination.refuses_links(self, method: Method, item: Item) -> Bool {
+  not @has_hard_links and method.keeps_links and item.names > 1
 }
 
 // It's the file's length that counts, and not the space that it takes.
@@ -25,19 +40,22 @@ pub table Verdict | answer: Answer {
   partly_unseen   | :unsure
   no_room         | :no
   too_many_files  | :no
+  links_refused   | :no
   file_too_large  | :no
 }
 
 // Running totals, so that a tree needn't be kept in memory. Sparse files are free to make, so a
 // total can pass 64 bits.
 pub type Plan {
-  pub readonly method: Method,
+  pub readonly requested: Method,
+  pub readonly method: Method,  // what the requested method amounts to at this destination
   pub readonly destination: Destination,
   pub readonly data: i128 = 0,
   pub readonly low_overhead: i128 = 0,
   pub readonly high_overhead: i128 = 0,
   pub readonly files: i128 = 0,
   has_oversized_file: Bool = false,
+  has_refused_link: Bool = false,
   items: ProofOnly<List<Item>> = proof_only([]),
 }
   claim @data == @items.sum(item => @method.data_bytes(item, @destination.block_size))
@@ -45,17 +63,19 @@ pub type Plan {
   claim @high_overhead == @items.sum(item => overhead.high(@method, item, @destination.block_size))
   claim @files == @items.sum(item => @method.copies(item))
   claim @has_oversized_file == @items.any(item => @destination.is_too_large(item))
+  claim @has_refused_link == @items.any(item => @destination.refuses_links(@method, item))
+  claim @method == @destination.effect_of(@requested)
   claim 0 <= @low_overhead <= @high_overhead
 
 pub fn Plan.new(method: Method, destination: Destination) -> Plan {
-  claim result.method == method and result.destination == destination and result.items.is_empty()
+  claim result.requested == method and result.destination == destination and result.items.is_empty()
 
-  Plan { method, destination }
+  Plan { requested: method, method: destination.effect_of(method), destination }
 }
 
 pub spec fn Plan.has_added(self, before: Plan, item: Item) -> Bool {
   @items == before.items + [item]
-    and @method == before.method
+    and @requested == before.requested
     and @destination == before.destination
 }
 
@@ -67,6 +87,7 @@ pub fn Plan.add(edit self, item: Item) {
   @high_overhead += overhead.high(@method, item, @destination.block_size)
   @files += @method.copies(item)
   if @destination.is_too_large(item) { @has_oversized_file = true }
+  if @destination.refuses_links(@method, item) { @has_refused_link = true }
   @items = proof_only(@items + [item])
 }
 
@@ -80,8 +101,10 @@ pub fn Plan.verdict(self, saw_everything: Bool) -> Verdict {
     item.kind is :file(map) and @destination.max_file_size is some(limit) and map.size > limit
   }
 
-  spec breaks_a_limit =
-    breaks_size_limit or (@destination.max_files is some(most) and @files > most)
+  spec needs_links = @requested.keeps_links and any item in @items { item.names > 1 }
+  spec breaks_a_limit = breaks_size_limit
+    or (needs_links and not @destination.has_hard_links)
+    or (@destination.max_files is some(most) and @files > most)
 
   // A file above the size limit fails the plan, whatever the total.
   claim (result == :file_too_large) == breaks_size_limit
@@ -90,6 +113,7 @@ pub fn Plan.verdict(self, saw_everything: Bool) -> Verdict {
     == (saw_everything and not breaks_a_limit and @data + @high_overhead <= @destination.free)
 
   if @has_oversized_file { return :file_too_large }
+  if @has_refused_link { return :links_refused }
   if @destination.max_files is some(max_files) and @files > max_files { return :too_many_files }
   if @least_need() > @destination.free { return :no_room }
   if not saw_everything { return :partly_unseen }

@@ -46,3 +46,17 @@ test "a tree that was only partly seen may fail, but never fits" {
   expect plan_for(:plain, roomy, items).verdict(false) == :partly_unseen
   expect plan_for(:plain, Destination { ..roomy, free: 0 }, items).verdict(false) == :no_room
 }
+
+test "a disk without holes fills them, whatever the method" {
+  solid = Destination { ..roomy, has_holes: false }
+  items = [sparse_file("a", 8192, [], names: 2)]
+  expect plan_for(:sparse, solid, items).data == 16384
+  expect plan_for(:archive, solid, items).data == 8192
+}
+
+test "a disk without hard links fails only a copy that would make one" {
+  unlinked = Destination { ..roomy, has_hard_links: false }
+  expect plan_for(:archive, unlinked, [full_file("a", 1, names: 2)]).verdict(true) == :links_refused
+  expect plan_for(:sparse, unlinked, [full_file("a", 1, names: 2)]).verdict(true) == :fits
+  expect plan_for(:archive, unlinked, [full_file("a", 1)]).verdict(true) == :fits
+}

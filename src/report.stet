@@ -39,6 +39,8 @@ fn describe(destination: Destination, style: Style) -> Text {
     parts.push("room for {count.with_noun("file", "files")}")
   }
 
+  if not destination.has_holes { parts.push("no holes") }
+  if not destination.has_hard_links { parts.push("no hard links") }
   parts.join(", ")
 }
 
@@ -46,8 +48,8 @@ fn method_table(forecast: Forecast, style: Style) -> Text {
   var rows: List<List<Text>> = [["Method", "Like", "Holes", "Links", "Data", "Overhead", "Fits?"]]
   for plan in forecast.plans {
     rows.push([
-      plan.method.name,
-      plan.method.example,
+      plan.requested.name,
+      plan.requested.example,
       if plan.method.keeps_holes { "kept" } else { "filled" },
       if plan.method.keeps_links { "kept" } else { "split" },
       style.show(plan.data),
@@ -67,6 +69,7 @@ fn explain(plan: Plan, verdict: Verdict, style: Style) -> Text {
     :partly_unseen => "part of the tree is unreadable"
     :no_room => "{style.show(plan.least_need() - free)} short"
     :too_many_files => "it makes too many files ({plan.files})"
+    :links_refused => "it needs hard links"
     :file_too_large => "a file is too large"
   }
 

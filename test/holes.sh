@@ -40,6 +40,7 @@ expect_data $((800 << 30)) plain tree
 expect_data $((400 << 30)) links tree
 expect_data $((512 << 10)) sparse tree
 expect_data $((256 << 10)) archive tree
+expect_data $((400 << 30)) archive tree --no-holes
 
 # The three regions share the first block, and the last reaches into the second.
 expect_data $((2 << 20)) archive tree --block-size 1M

@@ -25,6 +25,8 @@ ln tree/a tree/b
 expect_exit 0 "$PROGRAM" tree --free 1.5M
 expect_exit 0 "$PROGRAM" tree --free 1.5M --method links
 expect_exit 1 "$PROGRAM" tree --free 1.5M --method plain
+expect_exit 1 "$PROGRAM" tree --free 1.5M --no-hard-links
+expect_text out 'no: it needs hard links'
 
 expect_exit 2 "$PROGRAM" missing --free 1G
 expect_text err 'no such file or folder'
