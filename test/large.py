@@ -1,0 +1,26 @@
+#!/usr/bin/env python3
+"""Forecasts a tree with many files, and with one file in many pieces."""
+import os
+import re
+import subprocess
+
+FOLDERS, FILES_EACH, PIECES, PAGE = 50, 1000, 20_000, 4096
+FILE_SIZE = 1 << 40
+
+for folder in range(FOLDERS):
+    os.makedirs(f"tree/{folder}")
+    for name in range(FILES_EACH):
+        with open(f"tree/{folder}/{name}", "wb") as file:
+            file.truncate(FILE_SIZE)
+
+with open("tree/pieces", "wb") as file:
+    for piece in range(PIECES):
+        os.pwrite(file.fileno(), b"x", piece * 2 * PAGE)
+    file.truncate(2 * FILE_SIZE)
+
+command = [os.environ["PROGRAM"], "tree", "--free=1G", "--block-size=64K", "--bytes", "--top=1"]
+out = subprocess.run(command, check=True, capture_output=True, text=True, timeout=60).stdout
+data = {name: int(size) for name, size in re.findall(r"^(\w+) .* (\d+) +\d+ to ", out, re.M)}
+assert data["plain"] == (FOLDERS * FILES_EACH + 2) * FILE_SIZE, out
+assert data["archive"] == PIECES * 2 * PAGE, out
+assert "the top 1 of 50,001 files" in out and out.endswith("holes filled  pieces\n"), out
