@@ -33,6 +33,7 @@ pub fn Forecast.add(edit self, item: Item) {
   // No plan misses an item.
   claim @plans.size == old @plans.size
   claim every at, plan in @plans { plan.has_added((old @plans)[at], item) }
+  claim @unreadable == old @unreadable
 
   for edit plan in @plans { plan.add(item) }
   if item.kind is :folder { @folders += 1 } else { @files += item.names }
