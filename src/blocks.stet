@@ -69,7 +69,6 @@ pub fn DataMap.touched_blocks(self, block_size: BlockSize) -> Int {
 
     first = max(region.start / block_size, counted_to)
     end = region.end.ceil_div(block_size)
-    proof later_regions_start_later(@regions, at, @regions.size)
     proof count_holes(@regions, block_size, counted_to, first)
     proof count_data(@regions, block_size, at, first, end)
     count += end - first
@@ -84,16 +83,6 @@ spec fn data_blocks_below(regions: [Region], block_size: Int, limit: Int) -> Int
   range_list(0, limit).count(block => holds_data(regions, block_size, block))
 }
 
-proof fn later_regions_start_later(regions: [Region], at: Int, to: Int) {
-  require 0 <= at < to <= regions.size
-  require every region in regions { region.start < region.end }
-  require every i in 1..regions.size { regions[i - 1].end <= regions[i].start }
-  claim every i in at..to { regions[at].start <= regions[i].start }
-  decreases to
-
-  if at + 1 < to { later_regions_start_later(regions, at, to - 1) }
-}
-
 // The blocks in a hole add nothing to the count.
 proof fn count_holes(regions: [Region], block_size: Int, from: Int, to: Int) {
   require block_size >= 1, 0 <= from <= to
@@ -104,10 +93,7 @@ proof fn count_holes(regions: [Region], block_size: Int, from: Int, to: Int) {
   claim data_blocks_below(regions, block_size, to) == data_blocks_below(regions, block_size, from)
   decreases to - from
 
-  if from < to {
-    count_holes(regions, block_size, from, to - 1)
-    prove not holds_data(regions, block_size, to - 1)
-  }
+  if from < to { count_holes(regions, block_size, from, to - 1) }
 }
 
 // Each block that one region touches adds one to the count.
@@ -118,8 +104,5 @@ proof fn count_data(regions: [Region], block_size: Int, at: Int, from: Int, to: 
     == data_blocks_below(regions, block_size, from) + to - from
   decreases to - from
 
-  if from < to {
-    count_data(regions, block_size, at, from, to - 1)
-    prove holds_data(regions, block_size, to - 1)
-  }
+  if from < to { count_data(regions, block_size, at, from, to - 1) }
 }
