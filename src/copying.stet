@@ -24,6 +24,8 @@ pub data Item {
 
 // Returns the number of separate files that the item becomes.
 pub fn Method.copies(self, item: Item) -> Int {
+  claim result == if self is :links | :archive { 1 } else { item.names }
+
   if @keeps_links { 1 } else { item.names }
 }
 
