@@ -19,3 +19,23 @@
    if it doesn't.
 6. I'm never told that a tree fits if part of it couldn't be seen.
 7. Asking changes none of my files.
+
+## Other rules
+- A file that takes at least its own size at the source is counted as full, since `cp` and `tar`
+  don't look for holes in it. Space that's reserved in a sparser file goes in the high overhead.
+- Zeros that were written are data. A copy that turns them into holes may need less than forecast.
+- The overhead covers names, inodes, folders, symbolic links and lists of blocks. It leaves out
+  extended attributes, and compression, clones or mirroring at the destination.
+- The size limit applies to a file's length, holes included. A file exactly at the limit passes.
+- `--max-files` counts folders and links as well, including the source itself.
+- Hard links outside the tree don't count. A file with several names is listed under the first.
+- The source may be one file. If it's a symbolic link it's followed, but no link below it is.
+  Other disks that are mounted in the tree are included.
+- With `--no-holes`, every method fills holes. With `--no-hard-links`, a method that keeps links
+  fails if the tree has any.
+- A file that's replaced or resized while it's being mapped is counted as full. One that's removed
+  before it's examined is left out.
+- Each name that can't be read or mapped gets a line on standard error. Paths start at the source,
+  which is shown as ".".
+- Swelling is a file's data there, less the space that it takes here. It's ranked for `--method`,
+  or else for plain, which needs the most. Ties go by path.
