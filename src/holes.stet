@@ -19,12 +19,38 @@ pub data Mapping { map: DataMap, problem: Text? = none }
 // file that fails it in full, even if Linux would report holes in it, as it does after fallocate.
 fn looks_sparse(metadata: Metadata) -> Bool { metadata.blocks < metadata.size / 512 }
 
+// Whether each region is a stretch of the file, and lies before the next one.
+spec fn could_be_regions(regions: [Region], size: Int) -> Bool {
+  every at, region in regions {
+    0 <= region.start < region.end <= size and (at == 0 or regions[at - 1].end <= region.start)
+  }
+}
+
+spec fn was_mapped(size: Int) -> Bool {
+  any Holes.data_regions returned regions { could_be_regions(regions, size) }
+}
+
 pub fn map_file(source: Path, below: [u8], metadata: Metadata) -> Mapping {
   claim result.map.size == metadata.size
 
-  // A file is counted as full unless its holes were mapped.
-  claim result.map == DataMap.full(metadata.size) or Holes.data_regions returned _
-  claim if result.problem is not none { result.map == DataMap.full(metadata.size) }
+  // The system is asked once, about this file, and only if it takes less space than its size.
+  claim Holes.data_regions.calls.size
+    == if (metadata.blocks + 1) * 512 <= metadata.size { 1 } else { 0 }
+  claim before Holes.data_regions(asked_source, asked_below, inode, size) {
+    asked_source == system.raw_name_bytes(source.display())
+      and asked_below == below
+      and inode == metadata.inode
+      and size == metadata.size
+  }
+
+  // The map has just the regions that came back, if a file could have them. Otherwise it's full.
+  claim every Holes.data_regions returned regions {
+    if could_be_regions(regions, metadata.size) { result.map.regions == regions }
+  }
+
+  claim was_mapped(metadata.size) or result.map == DataMap.full(metadata.size)
+  claim (result.problem is not none)
+    == (Holes.data_regions called and not was_mapped(metadata.size))
 
   full = DataMap.full(metadata.size)
   if not looks_sparse(metadata) { return Mapping { map: full } }
