@@ -15,10 +15,26 @@ pub type Forecast {
   pub readonly on_disk: i128 = 0,
   pub readonly unmapped: Size = 0,
   pub readonly unreadable: Size = 0,
+  items: ProofOnly<List<Item>> = proof_only([]),
 }
+  claim @files == @items.sum(item => if item.kind is :folder { 0 } else { item.names })
+  claim @folders == @items.count(item => item.kind is :folder)
+  claim @on_disk == @items.sum(item => item.on_disk)
+
+  // Every plan is for this destination, and holds all that was found and nothing else.
+  claim every plan in @plans { plan.destination == @destination and plan.holds(@items) }
 
 // Judges the chosen method, or else all of them. `top` is how many files each list names.
 pub fn Forecast.new(destination: Destination, chosen: Method?, top: FileCount) -> Forecast {
+  claim result.destination == destination
+  claim result.plans.map(plan => plan.requested) == match chosen {
+    some(method) => [method]
+    none => [:plain, :links, :sparse, :archive]
+  }
+
+  claim result.items.is_empty() and result.unmapped == 0 and result.unreadable == 0
+  claim every plan in result.plans { plan.most_need() == 0 and plan.files == 0 }
+
   methods: List<Method> = if chosen is some(method) { [method] } else { Method.all }
   Forecast {
     destination,
@@ -33,8 +49,10 @@ pub fn Forecast.add(edit self, item: Item) {
   // No plan misses an item.
   claim @plans.size == old @plans.size
   claim every at, plan in @plans { plan.has_added((old @plans)[at], item) }
-  claim @unreadable == old @unreadable
+  claim @items == old @items + [item]
+  claim @unreadable == old @unreadable and @unmapped == old @unmapped
 
+  @items = proof_only(@items + [item])
   for edit plan in @plans { plan.add(item) }
   if item.kind is :folder { @folders += 1 } else { @files += item.names }
   @on_disk += item.on_disk
@@ -46,15 +64,30 @@ pub fn Forecast.add(edit self, item: Item) {
   }
 }
 
-pub fn Forecast.add_unmapped(edit self) { @unmapped += 1 }
+pub fn Forecast.add_unmapped(edit self) {
+  claim identical(self, Forecast { ..old self, unmapped: old @unmapped + 1 })
+
+  @unmapped += 1
+}
 
 pub fn Forecast.add_unreadable(edit self) {
   claim @unreadable > 0
+  claim identical(self, Forecast { ..old self, unreadable: old @unreadable + 1 })
 
   @unreadable += 1
 }
 
-pub fn Forecast.verdict(self, plan: Plan) -> Verdict { plan.verdict(@unreadable == 0) }
+pub fn Forecast.verdict(self, plan: Plan) -> Verdict {
+  // An unreadable name takes away a yes, and changes nothing else.
+  claim (result.answer == :yes) == (@unreadable == 0 and plan.verdict(true).answer == :yes)
+  claim (result.answer == :no) == (plan.verdict(true).answer == :no)
+
+  plan.verdict(@unreadable == 0)
+}
+
+spec fn bytes_to_copy(item: Item) -> Int {
+  if item.kind is :file(map) { map.regions.sum(region => region.end - region.start) } else { 0 }
+}
 
 // Returns the best answer that any of the methods gets.
 pub fn Forecast.answer(self) -> Answer {
@@ -63,6 +96,13 @@ pub fn Forecast.answer(self) -> Answer {
 
   // Nobody starts a copy on the strength of a tree that was only partly seen.
   claim if @unreadable > 0 { result != :yes }
+
+  // Nor is anyone told yes if their bytes alone, or their files, are more than the disk can take.
+  claim if result == :yes { @items.sum(item => bytes_to_copy(item)) <= @destination.free }
+  claim if result == :yes and @destination.max_files is some(most) { @items.size <= most }
+  claim if result == :yes and @destination.max_file_size is some(limit) {
+    not any item in @items { item.kind is :file(map) and map.size > limit }
+  }
 
   if @plans.any(plan => @verdict(plan).answer == :yes) { return :yes }
   if @plans.any(plan => @verdict(plan).answer == :unsure) { :unsure } else { :no }

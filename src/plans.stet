@@ -73,6 +73,8 @@ pub fn Plan.new(method: Method, destination: Destination) -> Plan {
   Plan { requested: method, method: destination.effect_of(method), destination }
 }
 
+pub spec fn Plan.holds(self, items: [Item]) -> Bool { @items == items }
+
 pub spec fn Plan.has_added(self, before: Plan, item: Item) -> Bool {
   @items == before.items + [item]
     and @requested == before.requested
