@@ -3,13 +3,65 @@ import ./copying { Item }
 
 pub data Entry { score: i128, item: Item }
 
-pub type Ranking { limit: Int, pub readonly offered: Int = 0, kept: List<Entry> = [] }
+pub type Limit = Int where 0 <= it
 
-pub fn Ranking.new(limit: Int) -> Ranking { Ranking { limit } }
+// The higher score goes first, and a tie goes by path.
+pub spec fn outranks(a: Entry, b: Entry) -> Bool {
+  a.score > b.score or (a.score == b.score and a.item.path < b.item.path)
+}
+
+// Whether `best` is the highest `limit` of `entries`, in order.
+pub spec fn is_top(best: [Entry], entries: [Entry], limit: Int) -> Bool {
+  best.size == min(limit, entries.size)
+    and best.sorted((a, b) => outranks(a, b))
+    and is_drawn_from(best, entries)
+    and every entry in entries {
+      if is_left_out(entry, best, entries) {
+        not any chosen in best { outranks(entry, chosen) }
+      }
+    }
+}
+
+spec fn is_drawn_from(some_entries: [Entry], entries: [Entry]) -> Bool {
+  every entry: Entry { some_entries.count_of(entry) <= entries.count_of(entry) }
+}
+
+spec fn is_left_out(entry: Entry, some_entries: [Entry], entries: [Entry]) -> Bool {
+  some_entries.count_of(entry) < entries.count_of(entry)
+}
+
+// Returns the number of entries that rank at least as high as `entry`.
+spec fn rivals(entry: Entry, entries: [Entry]) -> Int {
+  entries.count(other => not outranks(entry, other))
+}
+
+pub type Ranking {
+  pub readonly limit: Limit,
+  pub readonly offered: Int = 0,
+  kept: List<Entry> = [],
+  pub readonly offers: ProofOnly<List<Entry>> = proof_only([]),
+}
+  claim @offered == @offers.size
+  claim min(@limit, @offered) <= @kept.size <= @offered
+  claim is_drawn_from(@kept, @offers)
+
+  // An entry is only dropped once there are enough others that are as good.
+  claim every entry: Entry {
+    if is_left_out(entry, @kept, @offers) { rivals(entry, @kept) >= @limit }
+  }
+
+pub fn Ranking.new(limit: Limit) -> Ranking {
+  claim result.limit == limit and result.offers.is_empty()
+
+  Ranking { limit }
+}
 
 pub fn Ranking.offer(edit self, score: i128, item: Item) {
+  claim @offers == old @offers + [Entry { score, item }] and @limit == old @limit
+
   @offered += 1
   @kept.push(Entry { score, item })
+  @offers = proof_only(@offers + [Entry { score, item }])
 
   // Trimming only when the list has doubled keeps this quick for any limit.
   if @kept.size / 2 > @limit { keep_best(edit @kept, @limit) }
@@ -17,12 +69,47 @@ pub fn Ranking.offer(edit self, score: i128, item: Item) {
 
 // Returns the best entries, highest first. A tie goes by path.
 pub fn Ranking.best(self) -> List<Entry> {
+  claim is_top(result, @offers, @limit)
+
   var entries = @kept
   keep_best(edit entries, @limit)
   entries
 }
 
-fn keep_best(edit entries: List<Entry>, limit: Int) {
+fn keep_best(edit entries: List<Entry>, limit: Limit) {
+  claim entries.size == min(limit, old entries.size)
+  claim entries.sorted((a, b) => outranks(a, b))
+  claim is_drawn_from(entries, old entries)
+  claim every entry: Entry {
+    if is_left_out(entry, entries, old entries) or rivals(entry, old entries) >= limit {
+      rivals(entry, entries) == limit
+    }
+  }
+
   entries.sort_by(entry => (-entry.score, entry.item.path[..]))
+  spec all = entries
+  prove all.sorted((a, b) => outranks(a, b))
+  prove every entry: Entry { all.count_of(entry) == (old entries).count_of(entry) } by {
+    permutation_count_of(all, old entries, entry)
+  }
+
+  prove every entry: Entry { rivals(entry, all) == rivals(entry, old entries) }
   entries.truncate(limit)
+  prove every entry: Entry {
+    if is_left_out(entry, entries, all) or rivals(entry, all) >= limit {
+      rivals(entry, entries) == limit
+    }
+  } by {
+    rivals_come_first(entry, all, limit)
+  }
+}
+
+proof fn rivals_come_first(entry: Entry, all: [Entry], limit: Int) {
+  require all.sorted((a, b) => outranks(a, b)), 0 <= limit
+
+  spec first = all[..min(limit, all.size)]
+  claim first.count_of(entry) <= all.count_of(entry)
+  claim if is_left_out(entry, first, all) or rivals(entry, all) >= limit {
+    rivals(entry, first) == limit
+  }
 }
