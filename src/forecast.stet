@@ -1,7 +1,7 @@
 // All that's learned from one walk: a plan for each method, and what the source holds.
 import ./copying { Item, Method }
 import ./plans { Answer, Destination, FileCount, Plan, Verdict }
-import ./ranking { Ranking }
+import ./ranking { Entry, Ranking }
 import ./swelling
 
 pub type Forecast {
@@ -24,6 +24,22 @@ pub type Forecast {
   // Every plan is for this destination, and holds all that was found and nothing else.
   claim every plan in @plans { plan.destination == @destination and plan.holds(@items) }
 
+  // Each list is chosen from just the files that belong in it, with their true growth or size.
+  claim @swollen.offers
+    == @items.flat_map(item => if_swollen(item, @hungriest_method, @destination))
+  claim @oversized.offers == @items.flat_map(item => if_oversized(item, @destination))
+
+spec fn if_swollen(item: Item, method: Method, destination: Destination) -> [Entry] {
+  growth = swelling.growth(method, item, destination.block_size)
+  if growth > 0 { [Entry { score: growth, item }] } else { [] }
+}
+
+spec fn if_oversized(item: Item, destination: Destination) -> [Entry] {
+  :file(map) = item.kind else return []
+  limit = destination.max_file_size else return []
+  if map.size > limit { [Entry { score: map.size, item }] } else { [] }
+}
+
 // Judges the chosen method, or else all of them. `top` is how many files each list names.
 pub fn Forecast.new(destination: Destination, chosen: Method?, top: FileCount) -> Forecast {
   claim result.destination == destination
@@ -32,6 +48,8 @@ pub fn Forecast.new(destination: Destination, chosen: Method?, top: FileCount) -
     none => [:plain, :links, :sparse, :archive]
   }
 
+  claim result.hungriest_method == result.plans[0].method
+  claim result.swollen.limit == top and result.oversized.limit == top
   claim result.items.is_empty() and result.unmapped == 0 and result.unreadable == 0
   claim every plan in result.plans { plan.most_need() == 0 and plan.files == 0 }
 
@@ -51,6 +69,8 @@ pub fn Forecast.add(edit self, item: Item) {
   claim every at, plan in @plans { plan.has_added((old @plans)[at], item) }
   claim @items == old @items + [item]
   claim @unreadable == old @unreadable and @unmapped == old @unmapped
+  claim @destination == old @destination and @hungriest_method == old @hungriest_method
+  claim @swollen.limit == old @swollen.limit and @oversized.limit == old @oversized.limit
 
   @items = proof_only(@items + [item])
   for edit plan in @plans { plan.add(item) }
