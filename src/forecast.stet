@@ -15,7 +15,7 @@ pub type Forecast {
   pub readonly on_disk: i128 = 0,
   pub readonly unmapped: Size = 0,
   pub readonly unreadable: Size = 0,
-  items: ProofOnly<List<Item>> = proof_only([]),
+  pub readonly items: ProofOnly<List<Item>> = proof_only([]),
 }
   claim @files == @items.sum(item => if item.kind is :folder { 0 } else { item.names })
   claim @folders == @items.count(item => item.kind is :folder)

@@ -1,8 +1,10 @@
 import cli
+import file_trees
 import io
 import system
 import ./copying { Method }
 import ./forecast { Forecast }
+import ./holes
 import ./plans { Answer, Destination, FileCount }
 import ./report
 import ./sizes { WrittenSize }
@@ -50,9 +52,12 @@ fn Options.destination(self) -> Destination {
   }
 }
 
-fn make_forecast(options: Options) -> Forecast {
-  var forecast = Forecast(options.destination(), options.method, options.top)
-  survey.walk(options.source.path(), finding => match finding {
+fn record(edit forecast: Forecast, finding: survey.Finding) {
+  claim forecast.items == old forecast.items + if finding is :item(item) { [item] } else { [] }
+  claim forecast.unmapped == old forecast.unmapped + Int(finding is :unmapped(_, _))
+  claim forecast.unreadable == old forecast.unreadable + Int(finding is :unreadable(_))
+
+  match finding {
     :item(item) => forecast.add(item)
     :unmapped(path, problem) => {
       Log.line("willitfit: {path}: can't map its holes: {system.unquoted_line(problem)}")
@@ -62,12 +67,57 @@ fn make_forecast(options: Options) -> Forecast {
       Log.line("willitfit: {e}")
       forecast.add_unreadable()
     }
-  })
+  }
+}
 
+fn make_forecast(options: Options) -> Forecast {
+  // The forecast is for the disk that was described.
+  claim if succeeds {
+    result.destination.block_size == options.block_size.bytes
+      and result.destination.free == options.free.bytes
+      and result.destination.max_file_size == options.max_file_size?.bytes
+      and result.destination.max_files == options.max_files
+      and result.destination.has_holes != options.no_holes
+      and result.destination.has_hard_links != options.no_hard_links
+  }
+
+  claim if succeeds {
+    result.plans.size == if options.method is none { 4 } else { 1 }
+  }
+
+  claim if succeeds and options.method is some(method) {
+    every plan in result.plans { plan.requested == method }
+  }
+
+  // Nothing that the walk reports is lost on its way to the forecast.
+  claim if succeeds {
+    result.items.size == record.calls.size - result.unmapped - result.unreadable
+  }
+
+  // A name that can't be examined is never passed over in silence.
+  claim if succeeds and file_trees.metadata_of failed _ { result.unreadable > 0 }
+
+  var forecast = Forecast(options.destination(), options.method, options.top)
+  survey.walk(options.source.path(), finding => record(edit forecast, finding))
   forecast
 }
 
+spec fn promised_code(answer: Answer) -> Int {
+  if answer == :yes { 0 } else if answer == :no { 1 } else { 3 }
+}
+
 fn main() -> u8 {
+  // Only the C file could change anything, and the scripts in test/ watch that it doesn't.
+  claim never uses files except [files.read, holes.Holes]
+  claim never uses programs except [holes.Holes]
+
+  // The exit code is the forecast's answer, unless the report was lost.
+  claim every make_forecast(_) returned made {
+    result == if io.write_stdout returned _ { promised_code(made.answer()) } else { 2 }
+  }
+
+  claim if make_forecast failed _ { result == 2 }
+
   options = cli.read<Options>("willitfit") catch e { return cli.report(e) }
   forecast = make_forecast(options) catch e { return io.report(no_forecast, "willitfit: {e}") }
   text = report.render(forecast, if options.bytes { :exact } else { :rounded })

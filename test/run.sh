@@ -33,3 +33,7 @@ expect_text err 'no such file or folder'
 
 expect_exit 0 "$PROGRAM" --help
 expect_text out usage
+
+# A forecast that nobody could read isn't a yes.
+expect_exit 2 sh -c '"$PROGRAM" tree --free 1G > /dev/full'
+expect_text err 'output was lost'
