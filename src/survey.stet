@@ -37,7 +37,27 @@ pub fn walk(source: Path, report: fn(Finding)) {
   for _, item in linked { report(:item(item)) }
 }
 
+spec fn may_have_other_names(seen: Metadata) -> Bool { seen.kind != :folder and seen.links > 1 }
+
+spec fn names_met(linked: Linked, seen: Metadata) -> Int {
+  linked.get((seen.device, seen.inode))?.names else 0
+}
+
 fn visit(source: Path, entry: file_trees.WalkEntry, edit linked: Linked, report: fn(Finding)) {
+  // A name is only taken for a hard link to an earlier file if it has the same device and inode.
+  claim every key: (Int, Int) {
+    linked.get(key) == (old linked).get(key) or any file_trees.metadata_of(_) returned found {
+      found is some(seen) and key == (seen.device, seen.inode) and may_have_other_names(seen)
+    }
+  }
+
+  // And then it always is, and adds one name to that file.
+  claim every file_trees.metadata_of(_) returned found {
+    if found is some(seen) and may_have_other_names(seen) {
+      names_met(linked, seen) == names_met(old linked, seen) + 1
+    }
+  }
+
   found = file_trees.metadata_of(entry) catch e { return report(:unreadable(e)) }
   metadata = found else return  // It has just been removed, so it won't be copied.
 

@@ -1,4 +1,5 @@
-import system { FakeDisk }
+import system { At, FakeDisk }
+import unix { FileInfo }
 
 with Fs, Disk, FileInfo, FileControl = FakeDisk.new()
 
@@ -65,4 +66,77 @@ test "what can't be read is reported, and the walk goes on" {
     `"b": access is denied`,
     "c: file 1/1 x1, 1",
   ]
+}
+
+// FakeDisk never gives two files one inode number, but real disks each have their own numbers.
+// This numbers each file by its size instead.
+type InodesBySize {}
+
+InodesBySize is FileInfo {
+  fn stat(self, at: At, follow: Bool) -> FileInfo.stat {
+    match FileInfo.stat(at, follow) {
+      :ok(metadata) if metadata.kind == :file => :ok(Metadata { ..metadata, inode: metadata.size })
+      other => other
+    }
+  }
+
+  forward stat_of, id_of, open_parent, read_folder, read_names, read_link_in, disk_space
+  forward get_attribute, read_attributes, check_access, has_writer_in, real_path_of
+  forward take_cause, forget_causes, are_new_files_private
+}
+
+test "files on different disks aren't hard links, though they share an inode number" {
+  Fs.write_file("top/a", "hello")
+  Fs.write_file("top/disk/b", "world")
+  Fs.mount("top/disk")
+  file_details.make_hard_link("top/a", "top/z")
+  file_details.make_hard_link("top/disk/b", "top/disk/c")
+  file_details.make_hard_link("top/disk/b", "top/disk/d")
+  with FileInfo = InodesBySize {} {
+    a = file_details.metadata("top/a", false) else panic("it was just written")
+    b = file_details.metadata("top/disk/b", false) else panic("it was just written")
+    expect a.inode == b.inode and a.device != b.device
+    expect findings("top")
+      == [".: folder x1, 0", "disk: folder x1, 4", "a: file 5/5 x2, 2", "disk/b: file 5/5 x3, 3"]
+  }
+}
+
+test "a file that's removed before it's examined is left out" {
+  for path in ["top/a", "top/b", "top/c"] { Fs.write_file(path, "x") }
+  var paths = List<Text>()
+  walk("top", finding => {
+    :item(item) = finding else panic("nothing is unreadable")
+    if item.path == "a" {
+      io.remove("top/b") catch _ { panic("it's there") }
+    }
+
+    paths.push(item.path)
+  })
+
+  expect paths == [".", "a", "c"]
+}
+
+test "whichever call fails, the walk either finds everything or says that it didn't" {
+  for path in ["top/a", "top/sub/b", "top/sub/deep/c", "top/z"] { Fs.write_file(path, "x") }
+  file_details.make_hard_link("top/a", "top/sub/again")
+  file_details.make_symlink("/here/top/a", "top/link")
+  everything = findings("top")
+
+  var noticed = 0, calls_before = 0
+  loop {
+    Fs.failing_calls = [calls_before]
+    var is_partial = false
+    walk("top", finding => if finding is :unreadable(_) { is_partial = true }) catch _ {
+      is_partial = true
+    }
+
+    if not Fs.failing_calls.is_empty() { break }  // The walk makes fewer calls than that.
+
+    Fs.failing_calls = [calls_before]
+    if is_partial { noticed += 1 } else { expect findings("top") == everything }
+    calls_before += 1
+  }
+
+  // Each name takes at least one call.
+  expect noticed >= everything.size
 }
