@@ -1,0 +1,72 @@
+// Loaded into the built program by races.py, to step in just before one of the calls that
+// src/holes.c makes. It names each of those calls in the file "calls".
+//
+// MEDDLE_AT is the number of calls to let by first. Then it does whichever of these is set:
+// MEDDLE_RUN is a shell command to run, MEDDLE_ERRNO makes the call fail, and MEDDLE_OFFSET is what
+// an lseek returns.
+#define _GNU_SOURCE
+#include <dlfcn.h>
+#include <errno.h>
+#include <fcntl.h>
+#include <stdarg.h>
+#include <stdbool.h>
+#include <stdio.h>
+#include <stdlib.h>
+#include <string.h>
+#include <sys/stat.h>
+#include <unistd.h>
+
+#define REAL(name) ((__typeof__(&name))dlsym(RTLD_NEXT, #name))
+#define IS_CHOSEN() is_chosen(__func__, __builtin_return_address(0))
+
+__attribute__((constructor)) static void leave_children_alone(void) { unsetenv("LD_PRELOAD"); }
+
+static bool is_chosen(const char *name, void *caller) {
+  static int count;
+  Dl_info library;
+  if (!dladdr(caller, &library) || !strstr(library.dli_fname, "/src.holes.")) return false;
+
+  FILE *calls = fopen("calls", "a");
+  if (!calls || fprintf(calls, "%s\n", name) < 0 || fclose(calls) != 0) abort();
+  if (count++ != atoi(getenv("MEDDLE_AT"))) return false;
+
+  if (getenv("MEDDLE_RUN") && system(getenv("MEDDLE_RUN")) != 0) abort();
+  return true;
+}
+
+static bool must_fail(void) {
+  if (!getenv("MEDDLE_ERRNO")) return false;
+  errno = atoi(getenv("MEDDLE_ERRNO"));
+  return true;
+}
+
+// The mode is only there if a file may be created.
+#define MODE_AFTER(flags)                                  \
+  ({                                                       \
+    va_list rest;                                          \
+    va_start(rest, flags);                                 \
+    mode_t mode = flags & O_CREAT ? va_arg(rest, int) : 0; \
+    va_end(rest);                                          \
+    mode;                                                  \
+  })
+
+int open(const char *path, int flags, ...) {
+  return IS_CHOSEN() && must_fail() ? -1 : REAL(open)(path, flags, MODE_AFTER(flags));
+}
+
+int openat(int folder, const char *name, int flags, ...) {
+  return IS_CHOSEN() && must_fail() ? -1 : REAL(openat)(folder, name, flags, MODE_AFTER(flags));
+}
+
+int fstat(int fd, struct stat *found) {
+  return IS_CHOSEN() && must_fail() ? -1 : REAL(fstat)(fd, found);
+}
+
+off_t lseek(int fd, off_t from, int whence) {
+  if (IS_CHOSEN()) {
+    if (must_fail()) return -1;
+    if (getenv("MEDDLE_OFFSET")) return atoll(getenv("MEDDLE_OFFSET"));
+  }
+
+  return REAL(lseek)(fd, from, whence);
+}

@@ -1,0 +1,115 @@
+#!/usr/bin/env python3
+"""Changes a sparse file, or fails a call, at each step of its mapping. It must be counted as full."""
+import errno
+import os
+import re
+import shutil
+import subprocess
+import sys
+
+SIZE, CHUNK = 1 << 30, 1 << 16
+FILE = "work/tree/sub/file"
+CHANGED = "it changed while it was being examined"
+IMPOSSIBLE = "the system gave impossible regions"
+
+RESIZES = {
+    "grown": f"truncate -s +1 {FILE}",
+    "shrunk": f"truncate -s -1 {FILE}",
+    "emptied": f"truncate -s 0 {FILE}",
+}
+
+# The old file is kept, so that the new one can't be given its inode number.
+MOVE_AWAY = f"mv {FILE} work/old"
+REPLACEMENTS = {
+    "replaced by an empty file of its size": f"{MOVE_AWAY} && truncate -s {SIZE} {FILE}",
+    "replaced by a link to itself": f"{MOVE_AWAY} && ln -s ../../old {FILE}",
+    "replaced by a pipe": f"{MOVE_AWAY} && mkfifo {FILE}",
+    "replaced by a folder": f"{MOVE_AWAY} && mkdir {FILE}",
+    "removed": f"rm {FILE}",
+}
+
+
+def make_file():
+    """The file has two regions of data, and a hole before, between and after them."""
+    shutil.rmtree("work", ignore_errors=True)
+    os.makedirs(os.path.dirname(FILE))
+    with open(FILE, "wb") as file:
+        for chunk in (16, 64):
+            os.pwrite(file.fileno(), b"x" * CHUNK, chunk * CHUNK)
+        file.truncate(SIZE)
+
+
+def forecast(source, at, **meddling):
+    """Returns the data that cp -a would write, standard error, and the calls that holes.c made."""
+    make_file()
+    open("calls", "w").close()
+    settings = {f"MEDDLE_{name.upper()}": str(value) for name, value in meddling.items()}
+    ran = subprocess.run(
+        [os.environ["PROGRAM"], source, "--free=1P", "--bytes", "--method=archive"],
+        env={**os.environ, "LD_PRELOAD": "./meddle.so", "MEDDLE_AT": str(at), **settings},
+        capture_output=True, text=True, timeout=30,
+    )
+    assert ran.returncode == 0, ran
+    assert ("Unmapped:    1 file, counted as full" in ran.stdout) == (ran.stderr != ""), ran
+    with open("calls") as calls:
+        data = re.search(r"^archive .* (\d+) +\d+ to ", ran.stdout, re.M)[1]
+        return int(data), ran.stderr, calls.read().split()
+
+
+def expect_full(what, source, at, reason=None, **meddling):
+    data, stderr, calls = forecast(source, at, **meddling)
+    context = f"{source}, {what} at call {at} of {calls}: {data} bytes, {stderr!r}"
+    assert data == SIZE, context
+    name = "." if source == FILE else "sub/file"
+    why = re.escape(reason) if reason else ".+"
+    assert re.fullmatch(f"willitfit: \"?{name}\"?: can't map its holes: {why}\n", stderr), context
+
+
+def check(source):
+    # Stepping in does no harm by itself.
+    data, stderr, calls = forecast(source, 0, run="true")
+    assert (data, stderr) == (2 * CHUNK, ""), (data, stderr)
+    seeks = [at for at, call in enumerate(calls) if call == "lseek"]
+    assert len(seeks) == 5, calls
+    last_open = max(at for at, call in enumerate(calls) if call.startswith("open"))
+
+    for at in range(len(calls)):
+        expect_full("a failure", source, at, errno=errno.EIO)
+        for what, command in RESIZES.items():
+            expect_full(what, source, at, run=command)
+        for what, command in REPLACEMENTS.items():
+            # A link that's given as the source is followed, and this one leads to the same file.
+            if at <= last_open and not (source == FILE and "link" in what):
+                expect_full(what, source, at, run=command)
+
+    # A file that has already changed isn't searched at all.
+    assert forecast(source, 0, run=RESIZES["grown"])[2] == calls[: seeks[0]]
+    expect_full("grown", source, seeks[0], CHANGED, run=RESIZES["grown"])
+
+    for at in seeks:
+        expect_full("no SEEK_DATA", source, at, os.strerror(errno.EINVAL), errno=errno.EINVAL)
+
+    # ENXIO only means "no more data" from SEEK_DATA, which is every other seek.
+    for at in seeks[1::2]:
+        expect_full("no hole", source, at, os.strerror(errno.ENXIO), errno=errno.ENXIO)
+        expect_full("an end past the file's", source, at, IMPOSSIBLE, offset=SIZE + 1)
+
+    for at in seeks[1:]:
+        expect_full("a step back", source, at, IMPOSSIBLE, offset=0)
+
+    expect_full("an empty region", source, seeks[1], IMPOSSIBLE, offset=16 * CHUNK)
+
+
+make_file()
+if os.stat(FILE).st_blocks * 512 >= SIZE:
+    with open(os.environ["SKIP_FILE"], "w") as skipped:
+        skipped.write("this file system has no holes")
+    sys.exit()
+
+meddle = os.path.join(os.path.dirname(os.path.abspath(__file__)), "meddle.c")
+subprocess.run(["cc", "-shared", "-fPIC", "-o", "meddle.so", meddle, "-ldl"], check=True)
+check("work/tree")
+check(FILE)
+
+swap_folder = "mv work/tree/sub work/old && ln -s ../old work/tree/sub"
+expect_full("its folder replaced by a link", "work/tree", 0, run=swap_folder)
