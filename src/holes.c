@@ -15,36 +15,41 @@ static char *c_string(Bytes bytes) {
   return memcpy(stet_allocate(bytes.size + 1), bytes.data, bytes.size);
 }
 
-// Opens one name at a time, so that no link is followed and the path may be longer than PATH_MAX.
-// Returns -1 and sets errno if it fails.
-static int open_below(const char *source, Bytes below) {
-  if (below.size == 0) return open(source, read_flags);
+// A name in an open folder, or else the source's own path, which is followed if it's a link.
+typedef struct {
+  int folder;
+  const char *name;
+  bool is_followed;
+} Place;
+
+// Opens one folder at a time, so that no link is followed and the path may be longer than PATH_MAX.
+// If that fails, `folder` is -1 and errno is set.
+static Place find_below(const char *source, Bytes below) {
+  if (below.size == 0) return (Place){AT_FDCWD, source, .is_followed = true};
 
   char *rest = c_string(below);
-  int fd = open(source, O_PATH | O_DIRECTORY | O_CLOEXEC);
-  while (fd >= 0 && rest) {
-    const char *name = strsep(&rest, "/");
-    int flags = rest ? O_PATH | O_DIRECTORY | O_CLOEXEC : read_flags;
-    int next = openat(fd, name, flags | O_NOFOLLOW);
+  int folder = open(source, O_PATH | O_DIRECTORY | O_CLOEXEC);
+  while (folder != -1 && strchr(rest, '/')) {
+    int next = openat(folder, strsep(&rest, "/"), O_PATH | O_DIRECTORY | O_CLOEXEC | O_NOFOLLOW);
     int cause = errno;
-    close(fd);
+    close(folder);
     errno = cause;
-    fd = next;
+    folder = next;
   }
 
-  return fd;
+  return (Place){folder, rest, .is_followed = false};
 }
 
-static bool is_same_file(int fd, int64_t inode, int64_t size) {
-  struct stat now;
-  return fstat(fd, &now) == 0 && S_ISREG(now.st_mode) && now.st_ino == (uint64_t)inode &&
-         now.st_size == size;
+static bool is_same_file(const struct stat *now, int64_t inode, int64_t size) {
+  return S_ISREG(now->st_mode) && now->st_ino == (uint64_t)inode && now->st_size == size;
 }
 
 // Returns what went wrong, or NULL if the list is complete.
-static const char *list_regions(int fd, int64_t inode, int64_t size, RegionList *regions) {
+static const char *list_regions(int fd, Place place, int64_t inode, int64_t size,
+                                RegionList *regions) {
   const char *changed = "it changed while it was being examined";
-  if (!is_same_file(fd, inode, size)) return changed;
+  struct stat now;
+  if (fstat(fd, &now) != 0 || !is_same_file(&now, inode, size)) return changed;
 
   for (off_t at = 0; at < size;) {
     off_t start = lseek(fd, at, SEEK_DATA);
@@ -59,16 +64,21 @@ static const char *list_regions(int fd, int64_t inode, int64_t size, RegionList 
     at = end;
   }
 
-  return is_same_file(fd, inode, size) ? NULL : changed;
+  // This goes by name, since `fd` would still be the old file if another had replaced it.
+  int flags = place.is_followed ? 0 : AT_SYMLINK_NOFOLLOW;
+  if (fstatat(place.folder, place.name, &now, flags) != 0) return changed;
+  return is_same_file(&now, inode, size) ? NULL : changed;
 }
 
 static StetOutcome holes_data_regions(Bytes source, Bytes below, int64_t inode, int64_t size,
                                       StetOutcome ok(RegionList result)) {
-  int fd = open_below(c_string(source), below);
-  if (fd < 0) return stet_fail("%s", strerror(errno));
+  Place place = find_below(c_string(source), below);
+  if (place.folder == -1) return stet_fail("%s", strerror(errno));
 
   RegionList regions = {0};
-  const char *problem = list_regions(fd, inode, size, &regions);
-  close(fd);
+  int fd = openat(place.folder, place.name, read_flags | (place.is_followed ? 0 : O_NOFOLLOW));
+  const char *problem = fd == -1 ? strerror(errno) : list_regions(fd, place, inode, size, &regions);
+  if (fd != -1) close(fd);
+  if (place.folder != AT_FDCWD) close(place.folder);
   return problem ? stet_fail("%s", problem) : ok(regions);
 }

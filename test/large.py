@@ -2,6 +2,7 @@
 """Forecasts a tree with many files, and with one file in many pieces."""
 import os
 import re
+import resource
 import subprocess
 
 FOLDERS, FILES_EACH, PIECES, PAGE = 50, 1000, 20_000, 4096
@@ -17,6 +18,9 @@ with open("tree/pieces", "wb") as file:
     for piece in range(PIECES):
         os.pwrite(file.fileno(), b"x", piece * 2 * PAGE)
     file.truncate(2 * FILE_SIZE)
+
+# If holes.c left anything open, the later files couldn't be mapped.
+resource.setrlimit(resource.RLIMIT_NOFILE, (256, 256))
 
 command = [os.environ["PROGRAM"], "tree", "--free=1G", "--block-size=64K", "--bytes", "--top=1"]
 out = subprocess.run(command, check=True, capture_output=True, text=True, timeout=60).stdout

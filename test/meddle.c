@@ -62,6 +62,10 @@ int fstat(int fd, struct stat *found) {
   return IS_CHOSEN() && must_fail() ? -1 : REAL(fstat)(fd, found);
 }
 
+int fstatat(int folder, const char *name, struct stat *found, int flags) {
+  return IS_CHOSEN() && must_fail() ? -1 : REAL(fstatat)(folder, name, found, flags);
+}
+
 off_t lseek(int fd, off_t from, int whence) {
   if (IS_CHOSEN()) {
     if (must_fail()) return -1;

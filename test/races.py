@@ -71,7 +71,6 @@ def check(source):
     assert (data, stderr) == (2 * CHUNK, ""), (data, stderr)
     seeks = [at for at, call in enumerate(calls) if call == "lseek"]
     assert len(seeks) == 5, calls
-    last_open = max(at for at, call in enumerate(calls) if call.startswith("open"))
 
     for at in range(len(calls)):
         expect_full("a failure", source, at, errno=errno.EIO)
@@ -79,7 +78,7 @@ def check(source):
             expect_full(what, source, at, run=command)
         for what, command in REPLACEMENTS.items():
             # A link that's given as the source is followed, and this one leads to the same file.
-            if at <= last_open and not (source == FILE and "link" in what):
+            if not (source == FILE and "link" in what):
                 expect_full(what, source, at, run=command)
 
     # A file that has already changed isn't searched at all.
