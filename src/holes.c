@@ -40,18 +40,18 @@ static Place find_below(const char *source, Bytes below) {
   return (Place){folder, rest, .is_followed = false};
 }
 
-static bool is_same_file(const struct stat *now, int64_t inode, int64_t size) {
-  return S_ISREG(now->st_mode) && now->st_ino == (uint64_t)inode && now->st_size == size;
+static bool is_same_file(const struct stat *now, Seen seen) {
+  return S_ISREG(now->st_mode) && now->st_dev == (uint64_t)seen.device &&
+         now->st_ino == (uint64_t)seen.inode && now->st_size == seen.size;
 }
 
 // Returns what went wrong, or NULL if the list is complete.
-static const char *list_regions(int fd, Place place, int64_t inode, int64_t size,
-                                RegionList *regions) {
+static const char *list_regions(int fd, Place place, Seen seen, RegionList *regions) {
   const char *changed = "it changed while it was being examined";
   struct stat now;
-  if (fstat(fd, &now) != 0 || !is_same_file(&now, inode, size)) return changed;
+  if (fstat(fd, &now) != 0 || !is_same_file(&now, seen)) return changed;
 
-  for (off_t at = 0; at < size;) {
+  for (off_t at = 0; at < seen.size;) {
     off_t start = lseek(fd, at, SEEK_DATA);
     if (start == -1 && errno == ENXIO) break;  // The rest is a hole.
     if (start == -1) return strerror(errno);
@@ -67,17 +67,17 @@ static const char *list_regions(int fd, Place place, int64_t inode, int64_t size
   // This goes by name, since `fd` would still be the old file if another had replaced it.
   int flags = place.is_followed ? 0 : AT_SYMLINK_NOFOLLOW;
   if (fstatat(place.folder, place.name, &now, flags) != 0) return changed;
-  return is_same_file(&now, inode, size) ? NULL : changed;
+  return is_same_file(&now, seen) ? NULL : changed;
 }
 
-static StetOutcome holes_data_regions(Bytes source, Bytes below, int64_t inode, int64_t size,
+static StetOutcome holes_data_regions(Bytes source, Bytes below, Seen seen,
                                       StetOutcome ok(RegionList result)) {
   Place place = find_below(c_string(source), below);
   if (place.folder == -1) return stet_fail("%s", strerror(errno));
 
   RegionList regions = {0};
   int fd = openat(place.folder, place.name, read_flags | (place.is_followed ? 0 : O_NOFOLLOW));
-  const char *problem = fd == -1 ? strerror(errno) : list_regions(fd, place, inode, size, &regions);
+  const char *problem = fd == -1 ? strerror(errno) : list_regions(fd, place, seen, &regions);
   if (fd != -1) close(fd);
   if (place.folder != AT_FDCWD) close(place.folder);
   return problem ? stet_fail("%s", problem) : ok(regions);

@@ -5,10 +5,13 @@ import system
 import unix { Metadata }
 import ./blocks { DataMap, Region }
 
+// What the walk saw of a file.
+pub data Seen { device: Int, inode: Int, size: Int }
+
 pub port Holes {
   // `below` is the file's path from `source`, or is empty for `source` itself. Fails unless it's
-  // still the regular file with that inode and size.
-  data_regions(source: [u8], below: [u8], inode: Int, size: Int) readonly -> List<Region>
+  // still the regular file that was seen, both before and after its regions are listed.
+  data_regions(source: [u8], below: [u8], seen: Seen) readonly -> List<Region>
     fails glue.LibraryError
 }
 
@@ -36,11 +39,12 @@ pub fn map_file(source: Path, below: [u8], metadata: Metadata) -> Mapping {
   // The system is asked once, about this file, and only if it takes less space than its size.
   claim Holes.data_regions.calls.size
     == if (metadata.blocks + 1) * 512 <= metadata.size { 1 } else { 0 }
-  claim before Holes.data_regions(asked_source, asked_below, inode, size) {
+  claim before Holes.data_regions(asked_source, asked_below, seen) {
     asked_source == system.raw_name_bytes(source.display())
       and asked_below == below
-      and inode == metadata.inode
-      and size == metadata.size
+      and seen.device == metadata.device
+      and seen.inode == metadata.inode
+      and seen.size == metadata.size
   }
 
   // The map has just the regions that came back, if a file could have them. Otherwise it's full.
@@ -57,7 +61,8 @@ pub fn map_file(source: Path, below: [u8], metadata: Metadata) -> Mapping {
 
   // A grants.Readable would reach C with any bytes that aren't UTF-8 still escaped.
   source_bytes = system.raw_name_bytes(source.display())
-  regions = Holes.data_regions(source_bytes, below, metadata.inode, metadata.size) catch e {
+  seen = Seen { device: metadata.device, inode: metadata.inode, size: metadata.size }
+  regions = Holes.data_regions(source_bytes, below, seen) catch e {
     return Mapping { map: full, problem: e.message }
   }
 

@@ -5,7 +5,7 @@ import system { FakeDisk }
 type FakeHoles { regions: List<Region>? }
 
 FakeHoles is Holes {
-  fn data_regions(self, _source: [u8], _below: [u8], _inode: Int, _size: Int) -> List<Region>
+  fn data_regions(self, _source: [u8], _below: [u8], _seen: Seen) -> List<Region>
       fails glue.LibraryError {
     @regions else fail glue.LibraryError { message: "Invalid argument" }
   }

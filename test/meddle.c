@@ -2,8 +2,8 @@
 // src/holes.c makes. It names each of those calls in the file "calls".
 //
 // MEDDLE_AT is the number of calls to let by first. Then it does whichever of these is set:
-// MEDDLE_RUN is a shell command to run, MEDDLE_ERRNO makes the call fail, and MEDDLE_OFFSET is what
-// an lseek returns.
+// MEDDLE_RUN is a shell command to run, MEDDLE_ERRNO makes the call fail, MEDDLE_OFFSET is what an
+// lseek returns, and MEDDLE_DEVICE is the device that a stat reports.
 #define _GNU_SOURCE
 #include <dlfcn.h>
 #include <errno.h>
@@ -58,12 +58,21 @@ int openat(int folder, const char *name, int flags, ...) {
   return IS_CHOSEN() && must_fail() ? -1 : REAL(openat)(folder, name, flags, MODE_AFTER(flags));
 }
 
+static int meddle_with_stat(int result, struct stat *found) {
+  if (getenv("MEDDLE_DEVICE")) found->st_dev = atoll(getenv("MEDDLE_DEVICE"));
+  return must_fail() ? -1 : result;
+}
+
 int fstat(int fd, struct stat *found) {
-  return IS_CHOSEN() && must_fail() ? -1 : REAL(fstat)(fd, found);
+  bool chosen = IS_CHOSEN();
+  int result = REAL(fstat)(fd, found);
+  return chosen ? meddle_with_stat(result, found) : result;
 }
 
 int fstatat(int folder, const char *name, struct stat *found, int flags) {
-  return IS_CHOSEN() && must_fail() ? -1 : REAL(fstatat)(folder, name, found, flags);
+  bool chosen = IS_CHOSEN();
+  int result = REAL(fstatat)(folder, name, found, flags);
+  return chosen ? meddle_with_stat(result, found) : result;
 }
 
 off_t lseek(int fd, off_t from, int whence) {

@@ -85,6 +85,10 @@ def check(source):
     assert forecast(source, 0, run=RESIZES["grown"])[2] == calls[: seeks[0]]
     expect_full("grown", source, seeks[0], CHANGED, run=RESIZES["grown"])
 
+    # In a snapshot, another file has the same inode number and size.
+    for at in (seeks[0] - 1, seeks[-1] + 1):
+        expect_full("on another disk", source, at, CHANGED, device=os.stat(".").st_dev ^ 1 << 40)
+
     for at in seeks:
         expect_full("no SEEK_DATA", source, at, os.strerror(errno.EINVAL), errno=errno.EINVAL)
 
