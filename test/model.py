@@ -1,0 +1,142 @@
+#!/usr/bin/env python3
+"""Checks forecasts for random trees against a plain model, on any file system."""
+import errno
+import os
+import random
+import re
+import shutil
+import subprocess
+
+from trees import PAGE, SUBFOLDERS, is_on_ext4, make_tree
+
+METHODS = ["plain", "links", "sparse", "archive"]
+KEEP_HOLES, KEEP_LINKS = {"sparse", "archive"}, {"links", "archive"}
+BLOCK_SIZES = [512, 3000, PAGE, 65536, 1 << 20]
+EXIT_CODES = {"yes": 0, "unsure": 3, "no": 1}  # from best to worst
+
+
+def on_disk(file):
+    return os.stat(file.paths[0]).st_blocks * 512
+
+
+def holds_data(fd, page):
+    try:
+        return os.lseek(fd, page * PAGE, os.SEEK_DATA) < (page + 1) * PAGE
+    except OSError as e:
+        assert e.errno == errno.ENXIO, e
+        return False
+
+
+def stored_pages(file, is_exact):
+    """Returns the pages that aren't holes. Some file systems store more than was written."""
+    pages = set(range(-(-file.size // PAGE)))
+    if on_disk(file) // 512 < file.size // 512:
+        with open(file.paths[0], "rb") as opened:
+            pages = {page for page in pages if holds_data(opened.fileno(), page)}
+
+    written = set(file.written_pages)
+    assert pages == written if is_exact else pages >= written, file
+    return pages
+
+
+def copies(file, method):
+    return 1 if method in KEEP_LINKS else len(file.paths)
+
+
+def data_bytes(file, pages, method, disk):
+    spans = [(0, file.size)] if file.size else []
+    if method in KEEP_HOLES and not disk.get("no-holes"):
+        spans = [(page * PAGE, min((page + 1) * PAGE, file.size)) for page in pages]
+    blocks, block_size = set(), disk["block-size"]
+    for start, end in spans:
+        blocks.update(range(start // block_size, (end - 1) // block_size + 1))
+    return len(blocks) * block_size * copies(file, method)
+
+
+def file_count(files, method):
+    return 1 + 2 * SUBFOLDERS + sum(copies(file, method) for file, _ in files)
+
+
+def answer(files, method, options, least, most):
+    needs_links = method in KEEP_LINKS and any(len(file.paths) > 1 for file, _ in files)
+    if (
+        least > options["free"]
+        or any(file.size > options.get("max-file-size", file.size) for file, _ in files)
+        or file_count(files, method) > options.get("max-files", float("inf"))
+        or (needs_links and options.get("no-hard-links"))
+    ):
+        return "no"
+    return "yes" if most <= options["free"] else "unsure"
+
+
+def check_list(out, title, scored, top):
+    """`scored` has a score and a file for each that belongs in the list."""
+    section = re.search(f"^{title}: (?:the top \\d+ of )?(\\d+) files?\n((?:.+\n)*)", out, re.M)
+    assert (int(section[1]) if section else 0) == len(scored), out
+    rows = [row.split() for row in section[2].splitlines()[1:]] if section else []
+
+    # The walk meets names in this order.
+    named = [(score, min(file.paths, key=lambda path: path.split("/"))) for score, file in scored]
+    expected = sorted(named, key=lambda entry: (-entry[0], entry[1]))[:top]
+    assert [(int(row[0]), f"tree/{row[-1]}") for row in rows] == expected, out
+
+
+def check(files, options):
+    """Returns each method's least and most need, and the exit code."""
+    flags = [f"--{name}" if it is True else f"--{name}={it}" for name, it in options.items()]
+    command = [os.environ["PROGRAM"], "tree", "--bytes", *flags]
+    ran = subprocess.run(command, capture_output=True, text=True)
+    rows = re.findall(r"^(\w+) .* (\d+) +(\d+) to (\d+) +(\w+): ", ran.stdout, re.M)
+    methods = [options["method"]] if "method" in options else METHODS
+    assert [row[0] for row in rows] == methods and ran.stderr == "", ran
+
+    needs = {}
+    for method, data, low, high, said in rows:
+        assert int(data) == sum(data_bytes(*each, method, options) for each in files), ran
+        needs[method] = (int(data) + int(low), int(data) + int(high))
+        assert said == answer(files, method, options, *needs[method]), ran
+
+    best = next(word for word in EXIT_CODES if any(row[-1] == word for row in rows))
+    assert ran.returncode == EXIT_CODES[best], ran
+
+    top, limit = options.get("top", 10), options.get("max-file-size", float("inf"))
+    growths = [(data_bytes(f, pages, methods[0], options) - on_disk(f), f) for f, pages in files]
+    check_list(ran.stdout, r"Swelling under \w+", [each for each in growths if each[0] > 0], top)
+    oversized = [(file.size, file) for file, _ in files if file.size > limit]
+    check_list(ran.stdout, "Above the size limit", oversized, top)
+    return needs, ran.returncode
+
+
+def draw_options(rng, files):
+    """Draws each limit at the edge where an answer changes."""
+    disk = {"block-size": rng.choice(BLOCK_SIZES)}
+    if rng.random() < 0.3:
+        disk["no-holes"] = True
+
+    method = rng.choice(METHODS)
+    needs, _ = check(files, {**disk, "free": 1 << 50})
+    largest = max(file.size for file, _ in files)
+    extras = {
+        "method": method,
+        "top": rng.choice([0, 1, 3, 100]),
+        "max-file-size": rng.choice([largest, largest - 1, PAGE]),
+        "max-files": file_count(files, method) - rng.choice([0, 1]),
+        "no-hard-links": True,
+    }
+
+    chosen = {name: value for name, value in extras.items() if rng.random() < 0.35}
+    return {**disk, "free": rng.choice(needs[method]) - rng.choice([0, 1]), **chosen}
+
+
+exit_codes, is_exact = set(), is_on_ext4()
+for seed in range(4):
+    print("seed", seed)
+    rng = random.Random(seed)
+    files = [(file, stored_pages(file, is_exact)) for file in make_tree(rng)]
+    for block_size in BLOCK_SIZES:
+        assert check(files, {"block-size": block_size, "free": 1 << 50})[1] == 0
+    for _ in range(25):
+        exit_codes.add(check(files, draw_options(rng, files))[1])
+    shutil.rmtree("tree")
+
+assert exit_codes == set(EXIT_CODES.values()), exit_codes
