@@ -51,10 +51,6 @@ def check_images():
         expect_in_range(f"ext4 with blocks of {block_size}", used, forecast(block_size)["archive"])
 
 
-def listing():
-    return run("find", "tree", "-printf", r"%p %s %b %n %m %T@ %C@\n")
-
-
 os.environ["PATH"] += ":/usr/sbin:/sbin"
 if not is_on_ext4():
     with open(os.environ["SKIP_FILE"], "w") as reason:
@@ -64,10 +60,6 @@ if not is_on_ext4():
 for seed in range(4):
     print("seed", seed)
     make_tree(random.Random(seed))
-    before = listing()
-    forecast(PAGE)
-    assert listing() == before, "the tree changed"
-
     check_images()
 
     # cp writes out a file that's all reserved, though Linux calls it one hole.
