@@ -116,3 +116,7 @@ check(FILE)
 
 swap_folder = "mv work/tree/sub work/old && ln -s ../old work/tree/sub"
 expect_full("its folder replaced by a link", "work/tree", 0, run=swap_folder)
+
+# The link isn't followed even to open what it leads to, which might be a device.
+swap_file = REPLACEMENTS["replaced by a link to itself"]
+expect_full("replaced by a link", "work/tree", 0, os.strerror(errno.ELOOP), run=swap_file)
