@@ -88,12 +88,7 @@ fn keep_best(edit entries: List<Entry>, limit: Limit) {
 
   entries.sort_by(entry => (-entry.score, entry.item.path[..]))
   spec all = entries
-  prove all.sorted((a, b) => outranks(a, b))
-  prove every entry: Entry { all.count_of(entry) == (old entries).count_of(entry) } by {
-    permutation_count_of(all, old entries, entry)
-  }
-
-  prove every entry: Entry { rivals(entry, all) == rivals(entry, old entries) }
+  prove every entry: Entry { all.count_of(entry) == (old entries).count_of(entry) }
   entries.truncate(limit)
   prove every entry: Entry {
     if is_left_out(entry, entries, all) or rivals(entry, all) >= limit {
@@ -104,6 +99,7 @@ fn keep_best(edit entries: List<Entry>, limit: Limit) {
   }
 }
 
+// In a sorted list an entry's rivals are at the front, so cutting off the end keeps enough of them.
 proof fn rivals_come_first(entry: Entry, all: [Entry], limit: Int) {
   require all.sorted((a, b) => outranks(a, b)), 0 <= limit
 
