@@ -71,7 +71,7 @@ fn record(edit forecast: Forecast, finding: survey.Finding) {
 }
 
 fn make_forecast(options: Options) -> Forecast {
-  // The forecast is for the disk that was described.
+  // The forecast is for the disk, the methods and the lists that were asked for.
   claim if succeeds {
     result.destination.block_size == options.block_size.bytes
       and result.destination.free == options.free.bytes
@@ -82,19 +82,22 @@ fn make_forecast(options: Options) -> Forecast {
   }
 
   claim if succeeds {
-    result.plans.size == if options.method is none { 4 } else { 1 }
+    result.plans.map(plan => plan.requested)
+      == if options.method is some(method) { [method] } else { Method.all }
   }
 
-  claim if succeeds and options.method is some(method) {
-    every plan in result.plans { plan.requested == method }
+  claim if succeeds {
+    result.hungriest_method == result.destination.effect_of(options.method else :plain)
+      and result.swollen.limit == options.top
+      and result.oversized.limit == options.top
   }
 
-  // Nothing that the walk reports is lost on its way to the forecast.
+  // Each finding that's recorded counts once, and nothing else does.
   claim if succeeds {
     result.items.size == record.calls.size - result.unmapped - result.unreadable
   }
 
-  // A name that can't be examined is never passed over in silence.
+  // A file that can't be examined is never passed over in silence.
   claim if succeeds and file_trees.metadata_of failed _ { result.unreadable > 0 }
 
   var forecast = Forecast(options.destination(), options.method, options.top)
