@@ -7,6 +7,9 @@
 - **Does a plan fit if only the low end of the overhead does?** It's called "unsure", not "fits".
 - **Is space that's reserved but never written (fallocate) a hole?** Linux says so, but `cp` may
   write it out as zeros. The forecast takes the safer side, and allows for that.
+- **Should a file that's written to while it's mapped be counted as full?** It isn't, if it ends up
+  with the same device, inode number and size, or a running virtual machine's disk would be counted
+  as full at random. So the forecast may miss data that's written during the run.
 
 ## Rules that must always hold
 1. If I'm told that a copy fits, its data and the high end of its overhead are within my free
@@ -33,8 +36,9 @@
   Other disks that are mounted in the tree are included.
 - With `--no-holes`, every method fills holes. With `--no-hard-links`, a method that keeps links
   fails if the tree has any.
-- A file that's replaced or resized while it's being mapped is counted as full. One that's removed
-  before it's examined is left out.
+- A file that's replaced, resized or removed while it's being mapped is counted as full, at the size
+  that it had when the walk met it. One that's removed before it's examined is left out.
+- Listing a folder may set its access time, as `ls` does. No regular file's times change.
 - Each name that can't be read or mapped gets a line on standard error. Paths start at the source,
   which is shown as ".".
 - Swelling is a file's data there, less the space that it takes here. It's ranked for `--method`,

@@ -44,24 +44,49 @@ For a FAT32 stick:
 | 3 | Unsure: it depends on the overhead, or part of the tree is unreadable. |
 
 ## What's proved
-These hold for the files and regions that were found. Finding them is only tested.
+These hold for the files and regions that were found, and for a run that doesn't crash. Finding them
+is only tested.
 - With holes kept, a file takes exactly the destination blocks that its regions touch, each once.
   With holes filled, it takes its size rounded up to whole blocks.
 - A file is counted once if hard links are kept, and once for each name if they're split. No method
-  gives it less room than its data.
-- A file is counted as full unless the system mapped its holes.
+  gives it less room than its data. Two names are only taken for one file if they have the same
+  device and inode number.
+- If a file takes at least 512 bytes less than its size, the system is asked for its regions, and
+  the file gets exactly those. If that fails, or no file could have them, it's counted as full. So
+  is every other file.
+- There's a plan for each method that was asked about, on the destination that the options describe.
+  Each starts empty, and they all hold the same files.
 - A method's verdict is "yes" exactly when its data and the high end of its overhead are within the
   free space, none of the destination's limits is broken, and nothing was reported unreadable. It's
   "no" exactly when a limit is broken, or the data and the low end don't fit.
 - A file above the size limit fails the plan, whatever the total.
+- If a file in the tree can't be examined, the answer isn't "yes". That a folder which can't be read
+  is reported too is only tested.
+- A file's growth is its data there, less the space that it takes here, and no method makes that
+  more than plain does. The two lists are the top of the files that grow, and of those above the
+  size limit: highest first, with ties by path, and with none left out for a lower one.
+- Once there's a forecast, the exit code is that of the best verdict, or 2 if the report was lost.
+- The Stet code only reads files, and runs no other program. That leaves out the C file.
+
+## What's checked as it runs
+- Each file's regions, for order and bounds.
+- That a file has the same device, inode number and size before and after it's mapped.
+- The limits in package.stet deny writes, though not to the C file.
 
 ## What's only tested
-- Walking the tree, matching hard links, the options, the lists of files, the report and the exit code.
+- Walking the tree, so that each file is found and handed on once, reading the options, and the text
+  of the report. Drawn real trees are compared with a model, for data, verdicts, lists and exit
+  codes.
 - Mapping holes, which is a short C file (src/holes.c). It runs inside the program with no sandbox,
-  so the proofs assume that it behaves. Its regions are checked on every call, for order and bounds.
-- That the tree is left unchanged. The run-time limits deny writes too, but don't cover the C file.
+  so the proofs assume that it behaves. At each of its opens, stats and seeks, a test makes the call
+  fail, and resizes, replaces or removes the file.
+- That the C file leaves the tree unchanged. A test compares the tree before and after, and watches
+  for any file that's opened for writing.
 - The overhead range, which is an estimate. Real copies by `cp` on ext4, and ext4 images with blocks
   of 1, 4 and 64 KiB, land inside it. No other file system has been measured, and nor has rsync.
 
 A million sparse files took 5 seconds and 13 MB. A 400 GiB file in two million pieces took 2 seconds
 and 120 MB.
+
+The scripts in test/ need python3, a C compiler and a file system with holes. test/real_copies.py
+also needs mke2fs, and skips itself off ext4.
