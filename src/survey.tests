@@ -1,4 +1,5 @@
 import system { At, FakeDisk }
+import tasks
 import unix { FileInfo }
 
 with Fs, Disk, FileInfo, FileControl = FakeDisk.new()
@@ -114,6 +115,34 @@ test "a file that's removed before it's examined is left out" {
   })
 
   expect paths == [".", "a", "c"]
+}
+
+// Walks "top", and moves `from` to `to` just after the walk has handed on `when`. Returns the total
+// size of the files that it found, and what it said that it couldn't read.
+fn walk_while_moving(when: Str, from: Str, to: Str) -> (Int, List<Text>) {
+  var found = 0, unreadable = List<Text>()
+  walk("top", finding => match finding {
+    :item(item) => {
+      if item.kind is :file(map) { found += map.size }
+      if item.path == when { move(from, to) }
+    }
+    :unreadable(e) => unreadable.push("{e}")
+    :unmapped(_, _) => panic("nothing is sparse")
+  })
+
+  (found, unreadable)
+}
+
+fn move(from: Str, to: Str) {
+  _ = tasks.sleep(1s)
+  io.Folder.open_to_edit("top").rename(from, to) catch e { panic("couldn't move it: {e}") }
+}
+
+test "a download that's renamed during the walk isn't passed over in silence" {
+  Fs.write_file("top/a", "x")
+  Fs.write_file("top/film.part", "hello")
+  (found, unreadable) = walk_while_moving("a", "film.part", "film")
+  expect found == 6 or not unreadable.is_empty()
 }
 
 test "whichever call fails, the walk either finds everything or says that it didn't" {
