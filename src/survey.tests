@@ -117,13 +117,13 @@ test "a file that's removed before it's examined is left out" {
   expect paths == [".", "a", "c"]
 }
 
-// Walks "top", and moves `from` to `to` just after the walk has handed on `when`. Returns the total
-// size of the files that it found, and what it said that it couldn't read.
-fn walk_while_moving(when: Str, from: Str, to: Str) -> (Int, List<Text>) {
-  var found = 0, unreadable = List<Text>()
+// Walks "top", and moves `from` to `to` just after the walk has handed on `when`. Returns the sizes
+// of the files that it found, and what it said that it couldn't read.
+fn walk_while_moving(when: Str, from: Str, to: Str) -> (Set<Int>, List<Text>) {
+  var found = Set<Int>(), unreadable = List<Text>()
   walk("top", finding => match finding {
     :item(item) => {
-      if item.kind is :file(map) { found += map.size }
+      if item.kind is :file(map) { found.add(map.size) }
       if item.path == when { move(from, to) }
     }
     :unreadable(e) => unreadable.push("{e}")
@@ -142,7 +142,22 @@ test "a download that's renamed during the walk isn't passed over in silence" {
   Fs.write_file("top/a", "x")
   Fs.write_file("top/film.part", "hello")
   (found, unreadable) = walk_while_moving("a", "film.part", "film")
-  expect found == 6 or not unreadable.is_empty()
+  expect found.has(5) or not unreadable.is_empty()
+}
+
+test "whatever is moved from a folder that the walk has reached, it's found or the walk says so" {
+  files = ["a", "b/c", "b/d/e", "b/f", "g/h", "i"]
+  for at, path in files { Fs.write_file("top/{path}", "x".repeat(at)) }
+
+  in_order = [".", "a", "b", "b/c", "b/d", "b/d/e", "b/f", "g", "g/h", "i"]
+  now = each(0..in_order.size)
+  from = in_order[each(1..in_order.size)]
+  to = each("", "b/", "b/d/", "g/") + each("0", "z")
+  is_reached = from.cut_last('/') is (_, none) or in_order[..=now].has(from.cut_last('/').0)
+  if not is_reached or to.starts_with("{from}/") { return }
+
+  (found, unreadable) = walk_while_moving(in_order[now], from, to)
+  expect found.size == files.size or not unreadable.is_empty()
 }
 
 test "whichever call fails, the walk either finds everything or says that it didn't" {
