@@ -10,6 +10,10 @@
 - **Should a file that's written to while it's mapped be counted as full?** It isn't, if it ends up
   with the same device, inode number and size, or a running virtual machine's disk would be counted
   as full at random. So the forecast may miss data that's written during the run.
+- **How still must the tree be for a "yes"?** A folder whose names change while the walk is inside
+  it counts as unreadable, since a renamed file looks just like a removed one. A change before or
+  after that doesn't, or a home folder that's in use would never fit. So a file is missed, with no
+  warning, if it's moved from a folder that the walk hasn't reached to one that it has finished.
 
 ## Rules that must always hold
 1. If I'm told that a copy fits, its data and the high end of its overhead are within my free
@@ -37,7 +41,8 @@
 - With `--no-holes`, every method fills holes. With `--no-hard-links`, a method that keeps links
   fails if the tree has any.
 - A file that's replaced, resized or removed while it's being mapped is counted as full, at the size
-  that it had when the walk met it. One that's removed before it's examined is left out.
+  that it had when the walk met it. One that's removed before it's examined is left out. If
+  that changes a folder that the walk is inside, the answer is "unsure" at best.
 - Listing a folder may set its access time, as `ls` does. No regular file's times change.
 - Each name that can't be read or mapped gets a line on standard error. Paths start at the source,
   which is shown as ".".

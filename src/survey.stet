@@ -3,7 +3,7 @@ import file_details
 import file_trees
 import io
 import system
-import unix { Metadata }
+import unix { FileInfo, Metadata }
 import ./copying { Item, Kind }
 import ./holes
 
@@ -23,18 +23,41 @@ pub fn walk(source: Path, report: fn(Finding)) {
   report(:item(describe(source, "", top, report)))
   if top.kind != :folder { return }
 
+  folder = io.Folder.open_to_read(source)
+  before_listing = file_details.metadata_of(folder)
   var linked = Linked()
-  file_trees.walk_in(io.Folder.open_to_read(source), entry => {
+  file_trees.walk_in(folder, entry => {
     match entry.event {
       :found(_) => visit(source, entry, edit linked, report)
       :failed(e) => report(:unreadable(file_trees.error_at(entry, e)))
-      :leaving(_) => {}
+      :leaving(found) => leave(entry, found, report)
     }
 
     :enter
   })
 
+  if has_changed(before_listing, file_details.metadata_of(folder)) {
+    report(:unreadable(io.Error { path: ".", reason: :changed }))
+  }
+
   for _, item in linked { report(:item(item)) }
+}
+
+// A folder is listed just once, so the walk may miss whatever is renamed, moved or added after
+// that. If another folder now has this one's name, that's a change to the folder above, or an
+// automount.
+fn has_changed(before: Metadata, now: Metadata) -> Bool {
+  now.is_same_file(before) and (now.modified != before.modified or now.changed != before.changed)
+}
+
+fn leave(entry: file_trees.WalkEntry, before_listing: Metadata, report: fn(Finding)) {
+  match FileInfo.stat(:below(entry.folder, entry.name), false) {
+    :ok(now) => if has_changed(before_listing, now) {
+      report(:unreadable(file_trees.error_at(entry, :changed)))
+    }
+    :failed(:missing) => {}  // That's a change to the folder above.
+    :failed(e) => report(:unreadable(file_trees.error_at(entry, e)))
+  }
 }
 
 spec fn may_have_other_names(seen: Metadata) -> Bool { seen.kind != :folder and seen.links > 1 }
@@ -59,7 +82,7 @@ fn visit(source: Path, entry: file_trees.WalkEntry, edit linked: Linked, report:
   }
 
   found = file_trees.metadata_of(entry) catch e { return report(:unreadable(e)) }
-  metadata = found else return  // It has just been removed, so it won't be copied.
+  metadata = found else return  // It's gone, and its folder will be reported as changed.
 
   identity = (metadata.device, metadata.inode)
   if metadata.kind == :folder or metadata.links <= 1 {

@@ -102,19 +102,23 @@ test "files on different disks aren't hard links, though they share an inode num
   }
 }
 
-test "a file that's removed before it's examined is left out" {
-  for path in ["top/a", "top/b", "top/c"] { Fs.write_file(path, "x") }
-  var paths = List<Text>()
-  walk("top", finding => {
-    :item(item) = finding else panic("nothing is unreadable")
-    if item.path == "a" {
-      io.remove("top/b") catch _ { panic("it's there") }
-    }
+test "a file that's removed before it's examined is left out, and its folder is reported" {
+  for path in ["top/sub/a", "top/sub/b", "top/sub/c"] { Fs.write_file(path, "x") }
+  var paths = List<Text>(), unreadable = List<io.Error>()
+  walk("top", finding => match finding {
+    :item(item) => {
+      if item.path == "sub/a" {
+        io.remove("top/sub/b") catch _ { panic("it's there") }
+      }
 
-    paths.push(item.path)
+      paths.push(item.path)
+    }
+    :unreadable(e) => unreadable.push(e)
+    :unmapped(_, _) => panic("nothing is sparse")
   })
 
-  expect paths == [".", "a", "c"]
+  expect paths == [".", "sub", "sub/a", "sub/c"]
+  expect unreadable == [io.Error { path: "sub", reason: :changed }]
 }
 
 // Walks "top", and moves `from` to `to` just after the walk has handed on `when`. Returns the sizes

@@ -38,9 +38,16 @@ def make_file():
             os.pwrite(file.fileno(), b"x" * CHUNK, chunk * CHUNK)
         file.truncate(SIZE)
 
+    # A change to a folder has to show, even if it comes within the same tick of the clock.
+    for folder in ("work/tree", "work/tree/sub"):
+        os.utime(folder, (0, 0))
 
-def forecast(source, at, **meddling):
-    """Returns the data that cp -a would write, standard error, and the calls that holes.c made."""
+
+def forecast(source, at, changed_folder=None, **meddling):
+    """Returns the data that cp -a would write, what was unmapped, and the calls that holes.c made.
+
+    The answer has to be "yes", unless there's a `changed_folder`, which has to be named last.
+    """
     make_file()
     open("calls", "w").close()
     settings = {f"MEDDLE_{name.upper()}": str(value) for name, value in meddling.items()}
@@ -49,11 +56,14 @@ def forecast(source, at, **meddling):
         env={**os.environ, "LD_PRELOAD": "./meddle.so", "MEDDLE_AT": str(at), **settings},
         capture_output=True, text=True, timeout=30,
     )
-    assert ran.returncode == 0, ran
-    assert ("Unmapped:    1 file, counted as full" in ran.stdout) == (ran.stderr != ""), ran
+    warning = f'willitfit: "{changed_folder}": it has changed since it was read\n'
+    assert ran.returncode == (3 if changed_folder else 0), ran
+    assert ran.stderr.endswith(warning) == bool(changed_folder), ran
+    unmapped = ran.stderr.removesuffix(warning)
+    assert ("Unmapped:    1 file, counted as full" in ran.stdout) == (unmapped != ""), ran
     with open("calls") as calls:
         data = re.search(r"^archive .* (\d+) +\d+ to ", ran.stdout, re.M)[1]
-        return int(data), ran.stderr, calls.read().split()
+        return int(data), unmapped, calls.read().split()
 
 
 def expect_full(what, source, at, reason=None, **meddling):
@@ -79,7 +89,8 @@ def check(source):
         for what, command in REPLACEMENTS.items():
             # A link that's given as the source is followed, and this one leads to the same file.
             if not (source == FILE and "link" in what):
-                expect_full(what, source, at, run=command)
+                folder = None if source == FILE else "sub"
+                expect_full(what, source, at, changed_folder=folder, run=command)
 
     # A file that has already changed isn't searched at all.
     assert forecast(source, 0, run=RESIZES["grown"])[2] == calls[: seeks[0]]
@@ -115,8 +126,9 @@ check("work/tree")
 check(FILE)
 
 swap_folder = "mv work/tree/sub work/old && ln -s ../old work/tree/sub"
-expect_full("its folder replaced by a link", "work/tree", 0, run=swap_folder)
+expect_full("its folder replaced by a link", "work/tree", 0, changed_folder=".", run=swap_folder)
 
 # The link isn't followed even to open what it leads to, which might be a device.
 swap_file = REPLACEMENTS["replaced by a link to itself"]
-expect_full("replaced by a link", "work/tree", 0, os.strerror(errno.ELOOP), run=swap_file)
+too_many_links = os.strerror(errno.ELOOP)
+expect_full("replaced by a link", "work/tree", 0, too_many_links, changed_folder="sub", run=swap_file)
