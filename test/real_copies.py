@@ -51,6 +51,24 @@ def check_images():
         expect_in_range(f"ext4 with blocks of {block_size}", used, forecast(block_size)["archive"])
 
 
+def check_reserved():
+    """Linux calls reserved space data once it has been read, and then a copy may write it out."""
+    os.mkdir("tree")
+    with open("tree/reserved", "wb") as file:
+        file.truncate(32 << 20)
+        for start in range(0, 32 << 20, 128 << 10):
+            os.posix_fallocate(file.fileno(), start, PAGE)
+        os.fsync(file.fileno())
+
+    unread = {block_size: forecast(block_size)["archive"] for block_size in (128 << 10, PAGE)}
+    with open("tree/reserved", "rb") as file:
+        file.read()
+    for block_size, row in unread.items():
+        data, _, high = forecast(block_size)["archive"]
+        expect_in_range(f"once it was read, with blocks of {block_size}, it", data + high, row)
+    shutil.rmtree("tree")
+
+
 os.environ["PATH"] += ":/usr/sbin:/sbin"
 if not is_on_ext4():
     with open(os.environ["SKIP_FILE"], "w") as reason:
@@ -66,3 +84,5 @@ for seed in range(4):
     run("fallocate", "-l", "8M", "tree/reserved")
     check_cp()
     shutil.rmtree("tree")
+
+check_reserved()
