@@ -30,3 +30,29 @@ test "space that's reserved in a hole may be written out" {
   expect high(:archive, reserved, 4096) - high(:archive, bare, 4096) == 64 << 20
   expect high(:plain, reserved, 4096) == high(:plain, bare, 4096)
 }
+
+// Reserved space is a hole until it has been read, and then it's data.
+type Page = hole | written | reserved | reserved_and_read_later
+
+fn file_of(pages: [Page], is_later: Bool) -> Item {
+  var spans = List<(Int, Int)>()
+  for at, page in pages {
+    if page == :written or (is_later and page == :reserved_and_read_later) {
+      spans.push((at * 4096, (at + 1) * 4096))
+    }
+  }
+
+  on_disk = pages.count(page => page != :hole) * 4096
+  Item { ..sparse_file("a", pages.size * 4096, spans), on_disk }
+}
+
+fn most_need(method: Method, item: Item, block_size: BlockSize) -> i128 {
+  method.data_bytes(item, block_size) + high(method, item, block_size)
+}
+
+test "reading a file can't turn a yes into a no" (pages: List<Page>, method: Method) {
+  for block_size in [512, 3000, 4096, 6000, 8192, 32768] {
+    expect most_need(method, file_of(pages, true), block_size)
+      <= most_need(method, file_of(pages, false), block_size)
+  }
+}
