@@ -6,7 +6,9 @@
   split into separate files.
 - **Does a plan fit if only the low end of the overhead does?** It's called "unsure", not "fits".
 - **Is space that's reserved but never written (fallocate) a hole?** Linux says so, but `cp` may
-  write it out as zeros. The forecast takes the safer side, and allows for that.
+  write it out as zeros. The forecast takes the safer side, and allows for that. It doesn't know
+  where that space lies, so the high overhead has a destination block for each reserved source block,
+  up to the size of the holes. With larger blocks, that's far too much for space that's in one piece.
 - **Should a file that's written to while it's mapped be counted as full?** It isn't, if it ends up
   with the same device, inode number and size, or a running virtual machine's disk would be counted
   as full at random. So the forecast may miss data that's written during the run.

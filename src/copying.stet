@@ -17,9 +17,10 @@ pub type NameCount = Size where 1 <= it
 pub data Item {
   path: Text,  // the first of its names
   kind: Kind,
-  on_disk: i128,          // the space that it takes at the source
-  names: NameCount = 1,   // its names inside the tree
-  name_bytes: ByteCount,  // the total length of those names, without their folders
+  on_disk: i128,                        // the space that it takes at the source
+  source_block_size: BlockSize = 4096,  // the smallest piece that that space comes in
+  names: NameCount = 1,                 // its names inside the tree
+  name_bytes: ByteCount,                // the total length of those names, without their folders
 }
 
 // Returns the number of separate files that the item becomes.

@@ -1,6 +1,6 @@
 // All that's learned from one walk: a plan for each method, and what the source holds.
 import ./copying { Item, Method }
-import ./plans { Answer, Destination, FileCount, Plan, Verdict }
+import ./plans { Answer, Destination, FileCount, Plan, Verdict, bytes_to_copy }
 import ./ranking { Entry, Ranking }
 import ./swelling
 
@@ -103,10 +103,6 @@ pub fn Forecast.verdict(self, plan: Plan) -> Verdict {
   claim (result.answer == :no) == (plan.verdict(true).answer == :no)
 
   plan.verdict(@unreadable == 0)
-}
-
-spec fn bytes_to_copy(item: Item) -> Int {
-  if item.kind is :file(map) { map.regions.sum(region => region.end - region.start) } else { 0 }
 }
 
 // Returns the best answer that any of the methods gets.

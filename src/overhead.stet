@@ -26,7 +26,8 @@ pub fn high(method: Method, item: Item, block_size: BlockSize) -> i128 {
   entries =
     i128(item.names) * wasteful_entry_bytes + i128(item.name_bytes) * wasteful_bytes_per_name_byte
   extra: i128 = match item.kind {
-    :file(map) => index_bytes(method, map, block_size) + reserved_bytes(method, map, item.on_disk)
+    :file(map) if method.keeps_holes => with_holes_bytes(item, map, block_size)
+    :file(map) => index_bytes(map.all_blocks(block_size), min(map.size, 1), block_size)
     :folder => block_size
     :symlink(size) => i128(size.ceil_div(block_size)) * block_size
     :special => 0
@@ -36,20 +37,33 @@ pub fn high(method: Method, item: Item, block_size: BlockSize) -> i128 {
 }
 
 // Returns the space for recording where one copy's blocks are.
-fn index_bytes(method: Method, map: DataMap, block_size: BlockSize) -> i128 {
-  claim result >= 0
+fn index_bytes(blocks: i128, extents: i128, block_size: BlockSize) -> i128 {
+  claim if blocks >= 0 and extents >= 0 { result >= 0 }
 
-  extents = if method.keeps_holes { map.regions.size } else { min(map.size, 1) }
-  i128(method.blocks(map, block_size)) * bytes_per_block
+  blocks * bytes_per_block
     + extents * bytes_per_extent
     + if extents > extents_in_inode { block_size } else { 0 }
 }
 
-// Returns the space that the source has reserved for a file's holes, as by fallocate. Linux reports
-// it as data once it has been read, so even a copy that keeps holes may write it out.
-fn reserved_bytes(method: Method, map: DataMap, on_disk: i128) -> i128 {
+// Returns the most that one copy takes beyond its data, if its holes are kept. The source may have
+// reserved space in them, as by fallocate. Linux reports that as data once it has been read, so the
+// copy may write it out. It doesn't say where that space is, so each piece may lie by itself.
+fn with_holes_bytes(item: Item, map: DataMap, block_size: BlockSize) -> i128 {
   claim result >= 0
 
-  if not method.keeps_holes { return 0 }
-  max(min(on_disk, map.size) - map.written_bytes(), 0)
+  piece = item.source_block_size
+  pieces = max(min(item.on_disk / piece, map.all_blocks(piece)) - map.touched_blocks(piece), 0)
+  data_blocks = map.touched_blocks(block_size)
+  hole_blocks = map.all_blocks(block_size) - data_blocks
+  reserved_blocks = min(pieces * most_blocks_touched(piece, block_size), hole_blocks)
+  reserved_blocks * block_size
+    + index_bytes(data_blocks + reserved_blocks, map.regions.size + pieces, block_size)
+}
+
+// Returns the most blocks at the destination that one of the source's can touch. It starts at a
+// multiple of both sizes' greatest common divisor, so at least that much lies in the first.
+fn most_blocks_touched(source_block_size: BlockSize, block_size: BlockSize) -> Int {
+  claim result >= 1
+
+  1 + (source_block_size - source_block_size.gcd(block_size)).ceil_div(block_size)
 }

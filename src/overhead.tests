@@ -27,23 +27,33 @@ test "a file in many pieces needs a block to list them, if its holes are kept" {
 test "space that's reserved in a hole may be written out" {
   bare = sparse_file("a", 1 << 30, [(0, 4096)])
   reserved = Item { ..bare, on_disk: 4096 + (64 << 20) }
-  expect high(:archive, reserved, 4096) - high(:archive, bare, 4096) == 64 << 20
+  pieces = (64 << 20) / 4096
+  expect high(:archive, reserved, 4096) - high(:archive, bare, 4096)
+    == pieces * (4096 + 8 + 64) + 4096
+  expect high(:archive, reserved, 8192) - high(:archive, bare, 8192)
+    == pieces * (8192 + 8 + 64) + 8192
   expect high(:plain, reserved, 4096) == high(:plain, bare, 4096)
+}
+
+test "reserved space can't fill more than the holes" {
+  reserved = Item { ..sparse_file("a", 2 << 20, [(0, 4096)]), on_disk: 5 * 4096 }
+  index = 2 * 8 + 5 * 64 + (1 << 20)
+  expect high(:archive, reserved, 1 << 20) == 132 + 1024 + (1 << 20) + index
 }
 
 // Reserved space is a hole until it has been read, and then it's data.
 type Page = hole | written | reserved | reserved_and_read_later
 
-fn file_of(pages: [Page], is_later: Bool) -> Item {
+fn file_of(pages: [Page], page_size: BlockSize, is_later: Bool) -> Item {
   var spans = List<(Int, Int)>()
   for at, page in pages {
     if page == :written or (is_later and page == :reserved_and_read_later) {
-      spans.push((at * 4096, (at + 1) * 4096))
+      spans.push((at * page_size, (at + 1) * page_size))
     }
   }
 
-  on_disk = pages.count(page => page != :hole) * 4096
-  Item { ..sparse_file("a", pages.size * 4096, spans), on_disk }
+  on_disk = pages.count(page => page != :hole) * page_size
+  Item { ..sparse_file("a", pages.size * page_size, spans), on_disk, source_block_size: page_size }
 }
 
 fn most_need(method: Method, item: Item, block_size: BlockSize) -> i128 {
@@ -52,7 +62,9 @@ fn most_need(method: Method, item: Item, block_size: BlockSize) -> i128 {
 
 test "reading a file can't turn a yes into a no" (pages: List<Page>, method: Method) {
   for block_size in [512, 3000, 4096, 6000, 8192, 32768] {
-    expect most_need(method, file_of(pages, true), block_size)
-      <= most_need(method, file_of(pages, false), block_size)
+    for page_size in [1024, 4096] {
+      expect most_need(method, file_of(pages, page_size, true), block_size)
+        <= most_need(method, file_of(pages, page_size, false), block_size)
+    }
   }
 }

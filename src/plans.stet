@@ -66,6 +66,11 @@ pub type Plan {
   claim @has_refused_link == @items.any(item => @destination.refuses_links(@method, item))
   claim @method == @destination.effect_of(@requested)
   claim 0 <= @low_overhead <= @high_overhead
+  claim @data >= @items.sum(item => bytes_to_copy(item)) and @files >= @items.size
+
+pub spec fn bytes_to_copy(item: Item) -> Int {
+  if item.kind is :file(map) { map.regions.sum(region => region.end - region.start) } else { 0 }
+}
 
 pub fn Plan.new(method: Method, destination: Destination) -> Plan {
   claim result.requested == method and result.destination == destination and result.items.is_empty()

@@ -14,6 +14,10 @@ pub type Finding =
 
 const stat_block_bytes = 512  // the unit of st_blocks, on every file system
 
+// st_blksize is the size of write that a disk prefers, which may be many blocks. It's only believed
+// up to the usual size of a block.
+const usual_block_bytes = 4096
+
 // An item with several hard links waits here until the walk has met all of its names.
 type Linked = Map<(Int, Int), Item>  // by device and inode
 
@@ -113,6 +117,7 @@ fn describe(source: Path, below: [u8], metadata: Metadata, report: fn(Finding)) 
     path,
     kind,
     on_disk: i128(metadata.blocks) * stat_block_bytes,
+    source_block_size: metadata.block_size.clamp(stat_block_bytes, usual_block_bytes),
     name_bytes: (below.cut_last('/').1 else below).size,
   }
 }
