@@ -67,6 +67,13 @@ test "each verdict has its exit code" with scenarios {
   })
 }
 
+test "a file whose name may go in a folder that's already there isn't refused" with scenarios {
+  with_tree(() => {
+    ran = run_command("top/a --free 4K --method plain")
+    expect ran.exit_code == 3 and ran.stdout.contains("unsure: it depends on the overhead")
+  })
+}
+
 test "a tree that's partly unreadable is never said to fit" with scenarios {
   with_tree(() => {
     main_host().edit_disk(disk => disk.denied = ["top/sub"])

@@ -12,6 +12,11 @@ test "a folder or a symbolic link may take a whole block" {
   expect low(:plain, other_item("a", :symlink(100))) == 9 + 100
 }
 
+test "a short symbolic link may cost only its name" {
+  expect low(:plain, other_item("a", :symlink(59))) == 9
+  expect low(:plain, other_item("a", :symlink(60))) == 9 + 60
+}
+
 test "hard links that are kept share an inode, but each has its name" {
   item = full_file("a", 0, names: 3)
   expect high(:links, item, 4096) == 3 * 132 + 1024
