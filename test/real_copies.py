@@ -33,7 +33,7 @@ def check_cp():
     for method, row in forecast(PAGE).items():
         run("cp", "--reflink=never", *CP_OPTIONS[method], "tree", "copy")
         expect_in_range(f"cp for {method}", int(run("du", "-sB1", "copy").split()[0]), row)
-        shutil.rmtree("copy")
+        run("rm", "-r", "copy")
 
 
 def free_in_image(block_size, *options):
@@ -49,6 +49,38 @@ def check_images():
     for block_size in (1024, 4096, 65536):
         used = free_in_image(block_size) - free_in_image(block_size, "-d", "tree")
         expect_in_range(f"ext4 with blocks of {block_size}", used, forecast(block_size)["archive"])
+
+
+def write(path, size):
+    with open(path, "wb") as file:
+        file.write(b"x" * size)
+
+
+def check_each_kind():
+    """In a mixed tree, the slack for one kind of thing hides a wrong estimate for another."""
+    kinds = {"folders": os.mkdir, "pipes": os.mkfifo}
+    kinds["hard links"] = lambda path: os.link("original", path)
+    for size in (0, 1, PAGE):
+        kinds[f"files of {size}"] = lambda path, size=size: write(path, size)
+    for size in (1, 59, 60, 1000):
+        kinds[f"symbolic links of {size}"] = lambda path, size=size: os.symlink("t" * size, path)
+
+    write("original", 1)
+    for kind, make in kinds.items():
+        for name_size in (4, 255):
+            print(kind, "with names of", name_size)
+            os.makedirs("tree/many")
+            for number in range(300):
+                make(f"tree/many/{number:0{name_size}}")
+            check_images()
+            check_cp()
+            shutil.rmtree("tree")
+
+    for size in (0, 1, PAGE):
+        print("a source that's one file of", size)
+        write("tree", size)
+        check_cp()
+        os.remove("tree")
 
 
 def check_reserved():
@@ -85,4 +117,5 @@ for seed in range(4):
     check_cp()
     shutil.rmtree("tree")
 
+check_each_kind()
 check_reserved()
