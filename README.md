@@ -19,10 +19,10 @@ Source:      3 files and 1 folder, taking 50.0 MiB
 Destination: 100.0 GiB free, 4096-byte blocks
 
 Method   Like       Holes   Links       Data           Overhead  Fits?
-plain    rsync -a   filled  split  400.0 GiB  57 B to 800.0 MiB  no: 300.0 GiB short
-links    rsync -aH  filled  kept   400.0 GiB  57 B to 800.0 MiB  no: 300.0 GiB short
-sparse   cp -r      kept    split   60.0 MiB  57 B to 128.8 KiB  yes: 99.9 GiB to spare
-archive  cp -a      kept    kept    50.0 MiB  57 B to 107.7 KiB  yes: 100.0 GiB to spare
+plain    rsync -a   filled  split  400.0 GiB  49 B to 800.0 MiB  no: 300.0 GiB short
+links    rsync -aH  filled  kept   400.0 GiB  49 B to 800.0 MiB  no: 300.0 GiB short
+sparse   cp -r      kept    split   60.0 MiB  49 B to 128.8 KiB  yes: 99.9 GiB to spare
+archive  cp -a      kept    kept    50.0 MiB  49 B to 107.7 KiB  yes: 100.0 GiB to spare
 
 Swelling under plain: 2 files
    Growth      Here      There  Why               File

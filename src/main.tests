@@ -12,10 +12,10 @@ test "the whole report" with scenarios {
       Destination: 1.0 MiB free, 4096-byte blocks
 
       Method   Like       Holes   Links     Data          Overhead  Fits?
-      plain    rsync -a   filled  split  8.0 KiB  37 B to 12.7 KiB  yes: 1003.3 KiB to spare
-      links    rsync -aH  filled  kept   8.0 KiB  37 B to 12.7 KiB  yes: 1003.3 KiB to spare
-      sparse   cp -r      kept    split  8.0 KiB  37 B to 12.7 KiB  yes: 1003.3 KiB to spare
-      archive  cp -a      kept    kept   8.0 KiB  37 B to 12.7 KiB  yes: 1003.3 KiB to spare
+      plain    rsync -a   filled  split  8.0 KiB  29 B to 12.7 KiB  yes: 1003.3 KiB to spare
+      links    rsync -aH  filled  kept   8.0 KiB  29 B to 12.7 KiB  yes: 1003.3 KiB to spare
+      sparse   cp -r      kept    split  8.0 KiB  29 B to 12.7 KiB  yes: 1003.3 KiB to spare
+      archive  cp -a      kept    kept   8.0 KiB  29 B to 12.7 KiB  yes: 1003.3 KiB to spare
 
       Swelling under plain: 2 files
        Growth   Here    There  Why            File
@@ -53,7 +53,7 @@ test "each verdict has its exit code" with scenarios {
   (arguments, code, verdict) = each(
     ("--free 1M", 0, "yes: "),
     ("--free 9K", 3, "unsure: it depends on the overhead"),
-    ("--free 8K", 1, "no: 37 B short"),
+    ("--free 8K", 1, "no: 29 B short"),
     ("--free 8K --block-size 512", 0, "yes: "),
     ("--free 1M --max-file-size 5", 0, "yes: "),
     ("--free 1M --max-file-size 4", 1, "no: a file is too large"),

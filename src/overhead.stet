@@ -4,6 +4,7 @@ import ./blocks { BlockSize, DataMap }
 import ./copying { Item, Method }
 
 const lean_entry_bytes = 8  // ext4's folder entry, without the name
+const target_bytes_in_inode = 59  // ext4 keeps a symbolic link's target there if it's this short.
 const wasteful_entry_bytes = 128  // an entry in a half-empty index
 const wasteful_bytes_per_name_byte = 4  // UTF-16, in a half-empty index
 const inode_bytes = 1024  // NTFS's file record. ext4 sets its inodes aside beforehand.
@@ -11,11 +12,15 @@ const bytes_per_block = 8  // a pointer or a checksum
 const bytes_per_extent = 64
 const extents_in_inode = 4  // Past this, ext4 gives the list of extents a block of its own.
 
-// Returns what even a lean file system has to store: the names, and the targets of symbolic links.
+// Returns the free space that even a lean file system takes, for names and symbolic links' targets.
 pub fn low(method: Method, item: Item) -> i128 {
   claim result >= 0
 
-  target_bytes = if item.kind is :symlink(size) { size } else { 0 }
+  // Only the source has no name. Its entry goes in a folder that's already there, and may have
+  // room.
+  if item.name_bytes == 0 { return 0 }
+
+  target_bytes = if item.kind is :symlink(size) and size > target_bytes_in_inode { size } else { 0 }
   i128(item.names) * lean_entry_bytes + item.name_bytes + i128(target_bytes) * method.copies(item)
 }
 
