@@ -19,3 +19,14 @@ test "a size is shown in the largest unit that it fills" {
   expect Style.rounded.show(i128(1) << 71) == "2048.0 EiB"
   expect Style.exact.show(i128(1) << 64) == "18446744073709551616"
 }
+
+test "the message for a bad size offers nothing that's refused" {
+  (limit, some(examples)) = WrittenSize.misfit.cut_text(", such as ") else panic("no examples")
+  for example in examples.replace(" or ", ", ").split_text(", ") {
+    expect parsed(example) is not none
+  }
+
+  (number, some(unit)) = limit.trim_prefix("must be a size below ").cut(' ') else panic("no limit")
+  count = number.to_int() else panic("no number")
+  expect parsed("{count - 1}{unit}") is not none and parsed("{count}{unit}") is none
+}
