@@ -10,7 +10,7 @@ pub WrittenSize is Shown {
 }
 
 pub WrittenSize is FromText {
-  misfit = "must be a size below 8 EiB, such as 4096, 128K, 1.5TiB or 500GB"
+  misfit = "must be a size below 8192 PiB, such as 4096, 128K, 1.5TiB or 500GB"
 
   // As in GNU's tools, G and GiB are powers of 1,024, and GB is a power of 1,000. So the number on
   // a disk's label doesn't gain 7%.
