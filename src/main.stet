@@ -114,6 +114,10 @@ fn main() -> u8 {
   claim never uses files except [files.read, holes.Holes]
   claim never uses programs except [holes.Holes]
 
+  // A good command line always gets a forecast, and it's for those options.
+  claim after cli.read<Options>(_) returned asked { make_forecast(asked) called }
+  claim cli.read called
+
   // The exit code is the forecast's answer, unless the report was lost.
   claim every make_forecast(_) returned made {
     result == if io.write_stdout returned _ { promised_code(made.answer()) } else { 2 }
