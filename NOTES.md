@@ -7,8 +7,9 @@
 - **Does a plan fit if only the low end of the overhead does?** It's called "unsure", not "fits".
 - **Is space that's reserved but never written (fallocate) a hole?** Linux says so, but `cp` may
   write it out as zeros. The forecast takes the safer side, and allows for that. It doesn't know
-  where that space lies, so the high overhead has a destination block for each reserved source block,
-  up to the size of the holes. With larger blocks, that's far too much for space that's in one piece.
+  where that space lies, so the high overhead has a destination block for each reserved source
+  block, up to the size of the holes. With larger blocks, that's far too much for space that's in
+  one piece.
 - **Should a file that's written to while it's mapped be counted as full?** It isn't, if it ends up
   with the same device, inode number and size, or a running virtual machine's disk would be counted
   as full at random. So the forecast may miss data that's written during the run.
@@ -16,6 +17,16 @@
   it counts as unreadable, since a renamed file looks just like a removed one. A change before or
   after that doesn't, or a home folder that's in use would never fit. So a file is missed, with no
   warning, if it's moved from a folder that the walk hasn't reached to one that it has finished.
+- **Should the overhead cover extended attributes?** It doesn't, so a "yes" for `cp -a` can be
+  wrong. 5,000 small files with a 300-byte attribute each took 41 MB on ext4, against a forecast of
+  at most 27 MB. Counting them would take another system call for each file.
+- **Should it cover ext2 and ext3?** It doesn't. They can need an index block for each region, so a
+  file with 4 KiB of data in every 4 MiB took 8.2 MB, against a forecast of at most 4.2 MB. Allowing
+  for that would double the high end for such files on every disk.
+- **Is `--block-size 128KB` 128,000 bytes?** It is, like every other size, though whoever writes it
+  probably means 128K. The data of small files then comes out 2% too low. It could be refused.
+- **Should a plan fail if the destination can't hold symbolic links, as on FAT?** There's no option
+  for that, so the answer may be "yes" for a copy that leaves them behind.
 
 ## Rules that must always hold
 1. If I'm told that a copy fits, its data and the high end of its overhead are within my free
@@ -34,7 +45,7 @@
   don't look for holes in it. Space that's reserved in a sparser file goes in the high overhead.
 - Zeros that were written are data. A copy that turns them into holes may need less than forecast.
 - The overhead covers names, inodes, folders, symbolic links and lists of blocks. It leaves out
-  extended attributes, and compression, clones or mirroring at the destination.
+  compression, clones and mirroring at the destination.
 - The size limit applies to a file's length, holes included. A file exactly at the limit passes.
 - `--max-files` counts folders and links as well, including the source itself.
 - Hard links outside the tree don't count. A file with several names is listed under the first.
@@ -47,6 +58,6 @@
   that changes a folder that the walk is inside, the answer is "unsure" at best.
 - Listing a folder may set its access time, as `ls` does. No regular file's times change.
 - Each name that can't be read or mapped gets a line on standard error. Paths start at the source,
-  which is shown as ".".
+  which is shown as ".", and are cut short there after 1,000 bytes.
 - Swelling is a file's data there, less the space that it takes here. It's ranked for `--method`,
   or else for plain, which needs the most. Ties go by path.

@@ -41,7 +41,7 @@ For a FAT32 stick:
 | 0 | Some method fits. To ask about the one that you'll use, pass `--method`. |
 | 1 | No method fits. |
 | 2 | There's no forecast: a bad option, a source that can't be read, or lost output. |
-| 3 | Unsure: it depends on the overhead, or part of the tree is unreadable. |
+| 3 | Unsure: it depends on the overhead, or part of the tree is unreadable or was changing. |
 
 ## What's proved
 These hold for the files and regions that were found, and for a run that doesn't crash. Finding them
@@ -60,12 +60,13 @@ is only tested.
   free space, none of the destination's limits is broken, and nothing was reported unreadable. It's
   "no" exactly when a limit is broken, or the data and the low end don't fit.
 - A file above the size limit fails the plan, whatever the total.
-- If a file in the tree can't be examined, the answer isn't "yes". That a folder which can't be read
-  is reported too is only tested.
+- If the system refuses to give a file's size, the answer isn't "yes". That the same goes for a
+  folder that can't be read, or that changes while the walk is inside it, is only tested.
 - A file's growth is its data there, less the space that it takes here, and no method makes that
   more than plain does. The two lists are the top of the files that grow, and of those above the
   size limit: highest first, with ties by path, and with none left out for a lower one.
-- Once there's a forecast, the exit code is that of the best verdict, or 2 if the report was lost.
+- With good options, the exit code is that of the best verdict, or 2 if there's no forecast or the
+  report was lost.
 - The Stet code only reads files, and runs no other program. That leaves out the C file.
 
 ## What's checked as it runs
@@ -83,7 +84,8 @@ is only tested.
 - That the C file leaves the tree unchanged. A test compares the tree before and after, and watches
   for any file that's opened for writing.
 - The overhead range, which is an estimate. Real copies by `cp` on ext4, and ext4 images with blocks
-  of 1, 4 and 64 KiB, land inside it. No other file system has been measured, and nor has rsync.
+  of 1, 4 and 64 KiB, land inside it. Files with large extended attributes, or widely scattered data
+  on ext3, can take twice the forecast. No other file system has been measured, and nor has rsync.
 
 A million sparse files took 5 seconds and 13 MB. A 400 GiB file in two million pieces took 2 seconds
 and 120 MB.
