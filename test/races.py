@@ -130,5 +130,5 @@ expect_full("its folder replaced by a link", "work/tree", 0, changed_folder=".",
 
 # The link isn't followed even to open what it leads to, which might be a device.
 swap_file = REPLACEMENTS["replaced by a link to itself"]
-too_many_links = os.strerror(errno.ELOOP)
-expect_full("replaced by a link", "work/tree", 0, too_many_links, changed_folder="sub", run=swap_file)
+is_link = os.strerror(errno.ELOOP)
+expect_full("replaced by a link", "work/tree", 0, is_link, changed_folder="sub", run=swap_file)
