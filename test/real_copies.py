@@ -4,9 +4,10 @@ import os
 import random
 import re
 import shutil
+import subprocess
 import sys
 
-from trees import PAGE, is_on_ext4, make_tree, run
+from trees import PAGE, acl, draw_attributes, is_on_ext4, make_tree, run, set_attributes
 
 CP_OPTIONS = {
     "plain": ["-r", "--sparse=never"],
@@ -29,9 +30,9 @@ def expect_in_range(what, used, row):
     assert data + low <= used <= data + high, f"{what} took {used}, but the forecast was {row}"
 
 
-def check_cp():
+def check_cp(*options):
     for method, row in forecast(PAGE).items():
-        run("cp", "--reflink=never", *CP_OPTIONS[method], "tree", "copy")
+        run("cp", "--reflink=never", *CP_OPTIONS[method], *options, "tree", "copy")
         expect_in_range(f"cp for {method}", int(run("du", "-sB1", "copy").split()[0]), row)
         run("rm", "-r", "copy")
 
@@ -45,9 +46,10 @@ def free_in_image(block_size, *options):
     return int(free_blocks) * block_size
 
 
-def check_images():
-    for block_size in (1024, 4096, 65536):
-        used = free_in_image(block_size) - free_in_image(block_size, "-d", "tree")
+def check_images(*options, block_sizes=(1024, 4096, 65536)):
+    for block_size in block_sizes:
+        empty = free_in_image(block_size, *options)
+        used = empty - free_in_image(block_size, *options, "-d", "tree")
         expect_in_range(f"ext4 with blocks of {block_size}", used, forecast(block_size)["archive"])
 
 
@@ -81,6 +83,52 @@ def check_each_kind():
         write("tree", size)
         check_cp()
         os.remove("tree")
+
+
+def check_attributes():
+    """Every method may be told to keep attributes, so each is.
+
+    All that's in one tree has the same ones, so that no slack for others hides a wrong estimate.
+    """
+    def write_with_two_names(path):
+        write(path, 1)
+        os.link(path, f"{path}-again")
+
+    kinds = {
+        "files": lambda path: write(path, 1),
+        "hard links": write_with_two_names,
+        "folders": os.mkdir,
+        "symbolic links": lambda path: os.symlink("t" * 60, path),
+        "pipes": os.mkfifo,
+    }
+
+    def check(kind, attributes):
+        print(kind, "with", {name: len(value) for name, value in attributes.items()})
+        os.makedirs("tree/many")
+        for number in range(40):
+            kinds[kind](f"tree/many/{number}")
+            set_attributes(f"tree/many/{number}", attributes)
+        check_cp("--preserve=mode,xattr")
+        check_images("-O", "ea_inode", block_sizes=(4096, 65536))
+        try:
+            check_images("-O", "ea_inode", block_sizes=[1024])
+        except subprocess.CalledProcessError as e:
+            # Once earlier values have filled so small a block, ext4 has nowhere for another name.
+            assert len(attributes) > 1 and "space to store extended attribute" in e.stderr, e.stderr
+        shutil.rmtree("tree")
+
+    # These are on each side of what fits in an inode, and in a block of 1 KiB.
+    for size in (68, 69, 968, 969, 4000):
+        check("files", {"user.a": b"x" * size})
+    for users in (6, 7):
+        check("files", {"system.posix_acl_access": acl(users)})
+        check("folders", {"system.posix_acl_default": acl(users)})
+
+    rng = random.Random(0)
+    for kind, make in kinds.items():
+        make(kind)
+        for _ in range(6):
+            check(kind, draw_attributes(rng, kind))
 
 
 def check_reserved():
@@ -118,4 +166,5 @@ for seed in range(4):
     shutil.rmtree("tree")
 
 check_each_kind()
+check_attributes()
 check_reserved()
