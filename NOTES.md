@@ -17,10 +17,7 @@
   it counts as unreadable, since a renamed file looks just like a removed one. A change before or
   after that doesn't, or a home folder that's in use would never fit. So a file is missed, with no
   warning, if it's moved from a folder that the walk hasn't reached to one that it has finished.
-- **Should the overhead cover extended attributes?** It doesn't, so a "yes" for `cp -a` can be
-  wrong. 5,000 small files with a 300-byte attribute each took 41 MB on ext4, against a forecast of
-  at most 27 MB. Counting them would take another system call for each file.
-- **Should it cover ext2 and ext3?** It doesn't. They can need an index block for each region, so a
+- **Should the overhead cover ext2 and ext3?** It doesn't. They can need an index block for each region, so a
   file with 4 KiB of data in every 4 MiB took 8.2 MB, against a forecast of at most 4.2 MB. Allowing
   for that would double the high end for such files on every disk.
 - **Is `--block-size 128KB` 128,000 bytes?** It is, like every other size, though whoever writes it
@@ -38,7 +35,8 @@
 5. A file with several names is counted once if the copy keeps hard links, and once for each name
    if it doesn't.
 6. I'm never told that a tree fits if part of it couldn't be seen.
-7. Asking changes none of my files.
+7. Asking changes none of my files, nor their attributes.
+8. If I'm told that a copy to ext4 fits, it fits with its extended attributes too.
 
 ## Other rules
 - A file that takes at least its own size at the source is counted as full, since `cp` and `tar`
@@ -46,6 +44,11 @@
 - Zeros that were written are data. A copy that turns them into holes may need less than forecast.
 - The overhead covers names, inodes, folders, symbolic links and lists of blocks. It leaves out
   compression, clones and mirroring at the destination.
+- The high overhead allows for extended attributes, access control lists included, once for each
+  copy, under every method. They're free if they fit in the 88 bytes that a 256-byte ext4 inode has
+  for them. Otherwise they take a block, or blocks for each value if they pass one block or 4 KiB.
+- A name whose attributes can't be read counts as unreadable, and its data still counts. A folder
+  that can't be listed either counts twice. A disk that doesn't support attributes has none.
 - The size limit applies to a file's length, holes included. A file exactly at the limit passes.
 - `--max-files` counts folders and links as well, including the source itself.
 - Hard links outside the tree don't count. A file with several names is listed under the first.

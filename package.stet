@@ -5,5 +5,6 @@ limits src/main.stet
   may read args
 
 // A sandboxed library loses root's right to read other users' files, so under sudo it couldn't map
-// a virtual machine's disks. Nor can it open anything in /dev/shm.
+// a virtual machine's disks, or read their attributes. Nor can it open anything in /dev/shm.
 foreign src/holes trusted
+foreign src/attributes trusted

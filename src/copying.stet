@@ -1,4 +1,5 @@
 // The ways to copy a tree, and the space that each one takes for a file's data.
+import ./attributes { Attribute }
 import ./blocks { BlockSize, ByteCount, DataMap }
 
 pub table Method | keeps_holes: Bool | keeps_links: Bool | example: Str {
@@ -21,6 +22,7 @@ pub data Item {
   source_block_size: BlockSize = 4096,  // the smallest piece that that space comes in
   names: NameCount = 1,                 // its names inside the tree
   name_bytes: ByteCount,                // the total length of those names, without their folders
+  attributes: List<Attribute> = [],
 }
 
 // Returns the number of separate files that the item becomes.

@@ -1,7 +1,9 @@
 // The C side of holes.stet. It runs in the program's own process, outside its limits, so it must
 // only ever open files to read them.
-// cc:
+// files: src/places.h
+// cc: -Isrc
 #include "stet.h"
+#include "places.h"
 #include <errno.h>
 #include <fcntl.h>
 #include <string.h>
@@ -10,35 +12,6 @@
 
 // O_NONBLOCK, so that a pipe that has just taken the file's name can't hang the open.
 static const int read_flags = O_RDONLY | O_NONBLOCK | O_NOCTTY | O_CLOEXEC;
-
-static char *c_string(Bytes bytes) {
-  return memcpy(stet_allocate(bytes.size + 1), bytes.data, bytes.size);
-}
-
-// A name in an open folder, or else the source's own path, which is followed if it's a link.
-typedef struct {
-  int folder;
-  const char *name;
-  bool is_followed;
-} Place;
-
-// Opens one folder at a time, so that no link is followed and the path may be longer than PATH_MAX.
-// If that fails, `folder` is -1 and errno is set.
-static Place find_below(const char *source, Bytes below) {
-  if (below.size == 0) return (Place){AT_FDCWD, source, .is_followed = true};
-
-  char *rest = c_string(below);
-  int folder = open(source, O_PATH | O_DIRECTORY | O_CLOEXEC);
-  while (folder != -1 && strchr(rest, '/')) {
-    int next = openat(folder, strsep(&rest, "/"), O_PATH | O_DIRECTORY | O_CLOEXEC | O_NOFOLLOW);
-    int cause = errno;
-    close(folder);
-    errno = cause;
-    folder = next;
-  }
-
-  return (Place){folder, rest, .is_followed = false};
-}
 
 static bool is_same_file(const struct stat *now, Seen seen) {
   return S_ISREG(now->st_mode) && now->st_dev == (uint64_t)seen.device &&

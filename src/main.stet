@@ -2,6 +2,7 @@ import cli
 import file_trees
 import io
 import system
+import ./attributes
 import ./copying { Method }
 import ./forecast { Forecast }
 import ./holes
@@ -55,13 +56,18 @@ fn Options.destination(self) -> Destination {
 fn record(edit forecast: Forecast, finding: survey.Finding) {
   claim forecast.items == old forecast.items + if finding is :item(item) { [item] } else { [] }
   claim forecast.unmapped == old forecast.unmapped + Int(finding is :unmapped(_, _))
-  claim forecast.unreadable == old forecast.unreadable + Int(finding is :unreadable(_))
+  claim forecast.unreadable
+    == old forecast.unreadable + Int(finding is :unreadable(_) | :attributes_unreadable(_, _))
 
   match finding {
     :item(item) => forecast.add(item)
     :unmapped(path, problem) => {
       Log.line("willitfit: {path}: can't map its holes: {system.unquoted_line(problem)}")
       forecast.add_unmapped()
+    }
+    :attributes_unreadable(path, problem) => {
+      Log.line("willitfit: {path}: can't read its attributes: {system.unquoted_line(problem)}")
+      forecast.add_unreadable()
     }
     :unreadable(e) => {
       Log.line("willitfit: {e}")
@@ -110,9 +116,9 @@ spec fn promised_code(answer: Answer) -> Int {
 }
 
 fn main() -> u8 {
-  // Only the C file could change anything, and the scripts in test/ watch that it doesn't.
-  claim never uses files except [files.read, holes.Holes]
-  claim never uses programs except [holes.Holes]
+  // Only the C files could change anything, and the scripts in test/ watch that they don't.
+  claim never uses files except [files.read, holes.Holes, attributes.Attributes]
+  claim never uses programs except [holes.Holes, attributes.Attributes]
 
   // A good command line always gets a forecast, and it's for those options.
   claim after cli.read<Options>(_) returned asked { make_forecast(asked) called }

@@ -1,5 +1,8 @@
 // These tests run the real main on a simulated machine.
 import server/scenarios { CommandResult, main_host, run_command }
+import ./samples { FakeAttributes }
+
+with attributes.Attributes = FakeAttributes {}
 
 fn with_tree(scene: fn()) {
   scenarios.run(main, autostart: false, files: [("top/a", "hello"), ("top/sub/b", "hi")], scene)
@@ -79,6 +82,16 @@ test "a tree that's partly unreadable is never said to fit" with scenarios {
     main_host().edit_disk(disk => disk.denied = ["top/sub"])
     ran = run_command("top --free 1T")
     expect ran.exit_code == 3 and ran.stderr == "willitfit: \"sub\": access is denied\n"
+    expect ran.stdout.count("unsure: part of the tree is unreadable") == 4
+  })
+}
+
+test "a tree with attributes that can't be read is never said to fit" with scenarios {
+  attributes.Attributes.denied = ["sub/b"]
+  with_tree(() => {
+    ran = run_command("top --free 1T")
+    expect ran.exit_code == 3 and ran.stdout.contains("Unreadable:  1 name,")
+    expect ran.stderr == "willitfit: sub/b: can't read its attributes: Permission denied\n"
     expect ran.stdout.count("unsure: part of the tree is unreadable") == 4
   })
 }

@@ -1,5 +1,6 @@
 // Estimates the space that a copy takes beyond its data. That depends on the kind of file system,
 // which the user doesn't give, so it's a range from a lean one to a wasteful one.
+import ./attributes { Attribute }
 import ./blocks { BlockSize, DataMap }
 import ./copying { Item, Method }
 
@@ -11,6 +12,12 @@ const inode_bytes = 1024  // NTFS's file record. ext4 sets its inodes aside befo
 const bytes_per_block = 8  // a pointer or a checksum
 const bytes_per_extent = 64
 const extents_in_inode = 4  // Past this, ext4 gives the list of extents a block of its own.
+
+// How ext4 stores extended attributes, with its usual inodes of 256 bytes.
+const attribute_bytes_in_inode = 88
+const attribute_entry_bytes = 16  // without the name
+const attribute_block_header_bytes = 36  // with the mark that ends the entries
+const attribute_block_bytes = 4096  // A larger block is usually a cluster, which holds no more.
 
 // Returns the free space that even a lean file system takes, for names and symbolic links' targets.
 pub fn low(method: Method, item: Item) -> i128 {
@@ -38,8 +45,36 @@ pub fn high(method: Method, item: Item, block_size: BlockSize) -> i128 {
     :special => 0
   }
 
-  entries + (inode_bytes + extra) * method.copies(item)
+  entries
+    + (inode_bytes + extra + attribute_bytes(item.attributes, block_size)) * method.copies(item)
 }
+
+// Returns the space that one copy's attributes take outside its inode. Any method may be told to
+// keep them.
+fn attribute_bytes(attributes: [Attribute], block_size: BlockSize) -> i128 {
+  entries = attributes.sum(attribute => entry_bytes(attribute))
+  packed = entries + attributes.sum(attribute => i128(attribute.value_bytes.round_up(4)))
+  if packed <= attribute_bytes_in_inode { return 0 }
+  if attribute_block_header_bytes + packed <= min(block_size, attribute_block_bytes) {
+    return block_size
+  }
+
+  // Past one block, ext4 may keep each value as a file of its own (ea_inode).
+  blocks_for(attribute_block_header_bytes + entries, block_size) * block_size
+    + attributes.sum(attribute => value_file_bytes(attribute, block_size))
+}
+
+// ext4 stores a name's namespace, such as "user.", as a number in the entry.
+fn entry_bytes(attribute: Attribute) -> i128 {
+  attribute_entry_bytes + (attribute.name.cut('.').1 else attribute.name).size.round_up(4)
+}
+
+fn value_file_bytes(attribute: Attribute, block_size: BlockSize) -> i128 {
+  blocks = blocks_for(attribute.value_bytes, block_size)
+  inode_bytes + blocks * block_size + index_bytes(blocks, 1, block_size)
+}
+
+fn blocks_for(bytes: i128, block_size: BlockSize) -> i128 { (bytes + block_size - 1) / block_size }
 
 // Returns the space for recording where one copy's blocks are.
 fn index_bytes(blocks: i128, extents: i128, block_size: BlockSize) -> i128 {

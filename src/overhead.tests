@@ -1,4 +1,5 @@
-import ./samples { full_file, other_item, sparse_file }
+import ./copying { Kind }
+import ./samples { attribute, full_file, other_item, sparse_file }
 
 test "a small file costs a name, and perhaps an inode" {
   item = full_file("notes", 10)
@@ -44,6 +45,39 @@ test "reserved space can't fill more than the holes" {
   reserved = Item { ..sparse_file("a", 2 << 20, [(0, 4096)]), on_disk: 5 * 4096 }
   index = 2 * 8 + 5 * 64 + (1 << 20)
   expect high(:archive, reserved, 1 << 20) == 132 + 1024 + (1 << 20) + index
+}
+
+// Returns what the attributes add to the high overhead of a file with one name.
+fn cost_of(attributes: List<Attribute>, block_size: BlockSize = 4096) -> i128 {
+  bare = full_file("a", 1)
+  high(:plain, Item { ..bare, attributes }, block_size) - high(:plain, bare, block_size)
+}
+
+test "attributes are free while they all fit in the inode, and then take a block" {
+  label = attribute("security.selinux", 37)
+  expect cost_of([label]) == 0 and cost_of([label, attribute("user.a", 4)]) == 0
+  expect cost_of([label, attribute("user.a", 5)]) == 4096
+  expect cost_of([attribute("user.{"n".repeat(72)}", 0)]) == 0
+  expect cost_of([attribute("user.{"n".repeat(73)}", 0)], 65536) == 65536
+  expect cost_of([attribute("user.a", 4040)]) == 4096
+}
+
+test "past one block, each attribute may take blocks of its own" {
+  expect cost_of([attribute("user.a", 4041)]) == 4096 + (1024 + 4096 + 8 + 64)
+  expect cost_of([attribute("user.a", 4000)], 1024) == 1024 + (1024 + 4 * (1024 + 8) + 64)
+  expect cost_of([attribute("user.a", 3000), attribute("user.b", 3000)], 65536)
+    == 65536 + 2 * (1024 + 65536 + 8 + 64)
+}
+
+test "attributes count once for each copy, and only in the high overhead" {
+  method = each(Method.all)
+  kind = each(Kind.folder, :symlink(9), :special, full_file("a", 1).kind)
+  bare = Item { ..other_item("a", kind), names: 3 }
+  item = Item { ..bare, attributes: [attribute("user.a", 300)] }
+  expect high(method, item, 4096) - high(method, bare, 4096)
+    == if method is :links | :archive { 4096 } else { 3 * 4096 }
+  expect low(method, item) == low(method, bare)
+  expect method.data_bytes(item, 4096) == method.data_bytes(bare, 4096)
 }
 
 // Reserved space is a hole until it has been read, and then it's data.

@@ -4,12 +4,14 @@ import file_trees
 import io
 import system
 import unix { FileInfo, Metadata }
+import ./attributes { Attribute, Attributes }
 import ./copying { Item, Kind }
 import ./holes
 
 pub type Finding =
   | item(Item)
   | unmapped(path: Text, problem: Text)  // The file is also reported as an item, without holes.
+  | attributes_unreadable(path: Text, problem: Text)  // It's also an item, without attributes.
   | unreadable(io.Error)
 
 const stat_block_bytes = 512  // the unit of st_blocks, on every file system
@@ -102,6 +104,11 @@ fn visit(source: Path, entry: file_trees.WalkEntry, edit linked: Linked, report:
 // `below` is the path from the source, which is empty for the source itself.
 fn describe(source: Path, below: [u8], metadata: Metadata, report: fn(Finding)) -> Item {
   path: Text = if below.is_empty() { "." } else { system.decode_file_name(below) }
+  attributes = Attributes.list(system.raw_name_bytes(source.display()), below) catch e {
+    report(:attributes_unreadable(path, e.message))
+    List<Attribute>()
+  }
+
   kind: Kind = match metadata.kind {
     :file | :unknown => {
       mapping = holes.map_file(source, below, metadata)
@@ -119,5 +126,6 @@ fn describe(source: Path, below: [u8], metadata: Metadata, report: fn(Finding)) 
     on_disk: i128(metadata.blocks) * stat_block_bytes,
     source_block_size: metadata.block_size.clamp(stat_block_bytes, usual_block_bytes),
     name_bytes: (below.cut_last('/').1 else below).size,
+    attributes,
   }
 }

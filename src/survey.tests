@@ -1,15 +1,16 @@
 import system { At, FakeDisk }
 import tasks
 import unix { FileInfo }
+import ./samples { FakeAttributes, attribute }
 
-with Fs, Disk, FileInfo, FileControl = FakeDisk.new()
+with Fs, Disk, FileInfo, FileControl = FakeDisk.new(), Attributes = FakeAttributes {}
 
 // Returns one line for each finding.
 fn findings(source: Path) -> List<Text> {
   var lines = List<Text>()
   walk(source, finding => lines.push(match finding {
     :item(item) => "{item.path}: {kind_text(item.kind)} x{item.names}, {item.name_bytes}"
-    :unmapped(path, problem) => "{path}: {problem}"
+    :unmapped(path, problem) | :attributes_unreadable(path, problem) => "{path}: {problem}"
     :unreadable(e) => "{e}"
   }))
 
@@ -69,6 +70,24 @@ test "what can't be read is reported, and the walk goes on" {
   ]
 }
 
+test "each kind of thing has its own attributes, or is reported and still counted" {
+  Fs.write_file("top/sub/file", "x")
+  file_details.make_hard_link("top/sub/file", "top/sub/other-name")
+  file_details.make_symlink("/here/top/sub/file", "top/link")
+  file_details.make_pipe("top/pipe", 0o600)
+  everything = findings("top")
+
+  below = each("", "link", "pipe", "sub", "sub/file")
+  path = if below == "" { "." } else { below }
+  Attributes.by_path[below] = [attribute("user.a", 300)]
+  walk("top", finding => if finding is :item(item) {
+    expect item.attributes == if item.path == path { [attribute("user.a", 300)] } else { [] }
+  })
+
+  Attributes.denied = [below]
+  expect findings("top").sorted() == (everything + ["{path}: Permission denied"]).sorted()
+}
+
 // FakeDisk never gives two files one inode number, but real disks each have their own numbers.
 // This numbers each file by its size instead.
 type InodesBySize {}
@@ -115,6 +134,7 @@ test "a file that's removed before it's examined is left out, and its folder is 
     }
     :unreadable(e) => unreadable.push(e)
     :unmapped(_, _) => panic("nothing is sparse")
+    :attributes_unreadable(_, _) => panic("no attributes are denied")
   })
 
   expect paths == [".", "sub", "sub/a", "sub/c"]
@@ -132,6 +152,7 @@ fn walk_while_moving(when: Str, from: Str, to: Str) -> (Set<Int>, List<Text>) {
     }
     :unreadable(e) => unreadable.push("{e}")
     :unmapped(_, _) => panic("nothing is sparse")
+    :attributes_unreadable(_, _) => panic("no attributes are denied")
   })
 
   (found, unreadable)
