@@ -1,16 +1,37 @@
 #!/usr/bin/env python3
 """Forecasts real trees that have extended attributes."""
+import errno
 import os
+import re
+import resource
 import shutil
 import subprocess
 import sys
 
-from trees import is_on_ext4
+from trees import PAGE, build_meddler, is_on_ext4, run
+
+LONG = b"x" * 300  # This takes a block.
 
 
-def ask(source, *options):
+def ask(source, *options, env=None):
     command = [os.environ["PROGRAM"], source, *options]
-    return subprocess.run(command, capture_output=True, text=True, timeout=60)
+    return subprocess.run(command, capture_output=True, text=True, timeout=60, env=env)
+
+
+def high_overhead(source, env=None):
+    ran = ask(source, "--free=1P", "--bytes", "--method=archive", env=env)
+    assert (ran.returncode, ran.stderr) == (0, ""), ran
+    return int(re.search(r" to (\d+) +yes", ran.stdout)[1])
+
+
+def bury(name, levels):
+    """Moves `name` down, until it's in the folder "deep" with that many long names above it."""
+    os.mkdir("deep")
+    os.rename(name, b"deep/" + os.fsencode(name))
+    for _ in range(levels):
+        os.mkdir("outer")
+        os.rename("deep", f"outer/{'d' * 200}")
+        os.rename("outer", "deep")
 
 
 def check_file_server():
@@ -28,9 +49,75 @@ def check_file_server():
     shutil.rmtree("tree")
 
 
+def check_links():
+    """A link is followed if it's the source, and not otherwise."""
+    os.mkdir("tree")
+    os.mkdir("target")
+    os.symlink("../target", "tree/link")
+    os.symlink("nowhere", "tree/dangling")
+    before = {source: high_overhead(source) for source in ("tree", "tree/link")}
+    os.setxattr("target", "user.a", LONG)
+    assert high_overhead("tree") == before["tree"]
+    assert high_overhead("tree/link") == before["tree/link"] + PAGE
+    run("rm", "-r", "tree", "target")
+
+
+def check_odd_paths():
+    """Names needn't be UTF-8. These paths have each length around PATH_MAX, or are far longer."""
+    def forecast(levels, value):
+        os.mkdir(b"odd\xff")
+        for size in range(1, 256):
+            path = b"odd\xff/" + b"\xfe" * size
+            os.mkdir(path)
+            os.setxattr(path, b"user.\xfd", value)
+        bury(b"odd\xff", levels)
+        found = high_overhead("deep")
+        run("rm", "-r", "deep")
+        return found
+
+    # If attributes.c left a folder open for each name, the later ones couldn't be read.
+    resource.setrlimit(resource.RLIMIT_NOFILE, (200, 200))
+    for levels in (0, 20, 50):
+        assert forecast(levels, LONG) == forecast(levels, b"") + 255 * PAGE, levels
+
+
+def check_failures():
+    """Fails each call that attributes.c makes, in turn."""
+    def meddling(at, **settings):
+        open("calls", "w").close()
+        settings = {f"MEDDLE_{name.upper()}": str(value) for name, value in settings.items()}
+        chosen = {"MEDDLE_IN": "/src.attributes.", "MEDDLE_AT": str(at)}
+        return {**os.environ, "LD_PRELOAD": "./meddle.so", **chosen, **settings}
+
+    build_meddler()
+    open("file", "w").close()
+    os.setxattr("file", "user.a", LONG)
+    bury("file", 21)
+    os.setxattr("deep", "user.a", LONG)
+    whole = high_overhead("deep", meddling(0))
+    with open("calls") as file:
+        calls = file.read().split()
+    assert set(calls) == {"listxattr", "getxattr", "llistxattr", "lgetxattr", "open", "openat"}
+
+    for at, call in enumerate(calls):
+        for code in (errno.EACCES, errno.EIO):
+            ran = ask("deep", "--free=1P", env=meddling(at, errno=code))
+            assert ran.returncode == 3 and "Unreadable:  1 name," in ran.stdout, (at, call, ran)
+            assert ran.stderr.endswith(f"can't read its attributes: {os.strerror(code)}\n"), ran
+
+        # It's no error if the disk has no attributes, or one is removed after it was listed.
+        if call.endswith("getxattr"):
+            assert high_overhead("deep", meddling(at - 1, errno=errno.ENOTSUP)) == whole - PAGE
+            assert high_overhead("deep", meddling(at, errno=errno.ENODATA)) == whole - PAGE
+    run("rm", "-r", "deep")
+
+
 if not is_on_ext4():
     with open(os.environ["SKIP_FILE"], "w") as reason:
         reason.write("this needs ext4 with 4 KiB blocks, to know what attributes it can hold")
     sys.exit()
 
 check_file_server()
+check_links()
+check_odd_paths()
+check_failures()

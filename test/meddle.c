@@ -1,7 +1,8 @@
-// Loaded into the built program by races.py, to step in just before one of the calls that
-// src/holes.c makes. It names each of those calls in the file "calls".
+// Loaded into the built program by races.py and attributes.py, to step in just before one of the
+// calls that a C file in src/ makes. It names each of those calls in the file "calls".
 //
-// MEDDLE_AT is the number of calls to let by first. Then it does whichever of these is set:
+// MEDDLE_IN is part of the path of that file's library, and MEDDLE_AT is the number of calls to let
+// by first. Then it does whichever of these is set:
 // MEDDLE_RUN is a shell command to run, MEDDLE_ERRNO makes the call fail, MEDDLE_OFFSET is what an
 // lseek returns, and MEDDLE_DEVICE is the device that a stat reports.
 #define _GNU_SOURCE
@@ -14,6 +15,7 @@
 #include <stdlib.h>
 #include <string.h>
 #include <sys/stat.h>
+#include <sys/xattr.h>
 #include <unistd.h>
 
 #define REAL(name) ((__typeof__(&name))dlsym(RTLD_NEXT, #name))
@@ -24,7 +26,7 @@ __attribute__((constructor)) static void leave_children_alone(void) { unsetenv("
 static bool is_chosen(const char *name, void *caller) {
   static int count;
   Dl_info library;
-  if (!dladdr(caller, &library) || !strstr(library.dli_fname, "/src.holes.")) return false;
+  if (!dladdr(caller, &library) || !strstr(library.dli_fname, getenv("MEDDLE_IN"))) return false;
 
   FILE *calls = fopen("calls", "a");
   if (!calls || fprintf(calls, "%s\n", name) < 0 || fclose(calls) != 0) abort();
@@ -82,4 +84,20 @@ off_t lseek(int fd, off_t from, int whence) {
   }
 
   return REAL(lseek)(fd, from, whence);
+}
+
+ssize_t listxattr(const char *path, char *names, size_t size) {
+  return IS_CHOSEN() && must_fail() ? -1 : REAL(listxattr)(path, names, size);
+}
+
+ssize_t llistxattr(const char *path, char *names, size_t size) {
+  return IS_CHOSEN() && must_fail() ? -1 : REAL(llistxattr)(path, names, size);
+}
+
+ssize_t getxattr(const char *path, const char *name, void *value, size_t size) {
+  return IS_CHOSEN() && must_fail() ? -1 : REAL(getxattr)(path, name, value, size);
+}
+
+ssize_t lgetxattr(const char *path, const char *name, void *value, size_t size) {
+  return IS_CHOSEN() && must_fail() ? -1 : REAL(lgetxattr)(path, name, value, size);
 }

@@ -7,6 +7,8 @@ import shutil
 import subprocess
 import sys
 
+from trees import build_meddler
+
 SIZE, CHUNK = 1 << 30, 1 << 16
 FILE = "work/tree/sub/file"
 CHANGED = "it changed while it was being examined"
@@ -51,6 +53,7 @@ def forecast(source, at, changed_folder=None, **meddling):
     make_file()
     open("calls", "w").close()
     settings = {f"MEDDLE_{name.upper()}": str(value) for name, value in meddling.items()}
+    settings["MEDDLE_IN"] = "/src.holes."
     ran = subprocess.run(
         [os.environ["PROGRAM"], source, "--free=1P", "--bytes", "--method=archive"],
         env={**os.environ, "LD_PRELOAD": "./meddle.so", "MEDDLE_AT": str(at), **settings},
@@ -120,8 +123,7 @@ if os.stat(FILE).st_blocks * 512 >= SIZE:
         skipped.write("this file system has no holes")
     sys.exit()
 
-meddle = os.path.join(os.path.dirname(os.path.abspath(__file__)), "meddle.c")
-subprocess.run(["cc", "-shared", "-fPIC", "-o", "meddle.so", meddle, "-ldl"], check=True)
+build_meddler()
 check("work/tree")
 check(FILE)
 

@@ -19,6 +19,12 @@ def is_on_ext4():
     return run("stat", "-f", "-c", "%T %S", ".").split() == ["ext2/ext3", str(PAGE)]
 
 
+def build_meddler():
+    """Builds meddle.c as ./meddle.so."""
+    source = os.path.join(os.path.dirname(os.path.abspath(__file__)), "meddle.c")
+    run("cc", "-shared", "-fPIC", "-o", "meddle.so", source, "-ldl")
+
+
 def make_tree(rng):
     """Makes the folder "tree", and returns its regular files."""
     folders, files = ["tree"], []

@@ -1,6 +1,7 @@
 #!/usr/bin/env python3
 """Checks that asking changes none of the user's files, on any file system."""
 import ctypes
+import errno
 import hashlib
 import os
 import random
@@ -8,7 +9,7 @@ import stat
 import struct
 import subprocess
 
-from trees import make_tree
+from trees import draw_attributes, is_on_ext4, make_tree, set_attributes
 
 # inotify's events. A file that's opened for writing is reported, even if nothing is written.
 OPENED = 0x20
@@ -47,6 +48,15 @@ def changes_in(events):
     return [(name, what) for mask, name in events for bit, what in CHANGES.items() if mask & bit]
 
 
+def attributes(path):
+    try:
+        names = sorted(os.listxattr(path, follow_symlinks=False))
+    except OSError as e:
+        assert e.errno == errno.ENOTSUP, e
+        return ()
+    return tuple((name, os.getxattr(path, name, follow_symlinks=False)) for name in names)
+
+
 def details():
     """Listing a folder may set its access time, as ls does. Nothing may set a file's."""
     found = {}
@@ -54,7 +64,7 @@ def details():
         it = os.lstat(path)
         accessed = it.st_atime_ns if stat.S_ISREG(it.st_mode) else None
         found[path] = (it.st_ino, it.st_mode, it.st_uid, it.st_gid, it.st_nlink, it.st_size,
-                       it.st_blocks, it.st_mtime_ns, it.st_ctime_ns, accessed)
+                       it.st_blocks, it.st_mtime_ns, it.st_ctime_ns, accessed, attributes(path))
     return found
 
 
@@ -84,6 +94,12 @@ with open("tree/hollow", "wb") as hollow:
     os.fsync(hollow.fileno())
 os.mkfifo("tree/pipe")
 os.symlink("tree", "link")
+
+# Only on ext4 is it known which attributes a file can be given.
+rng = random.Random(0)
+for path in all_paths() if is_on_ext4() else []:
+    if path.startswith("./tree/") and not attributes(path):
+        set_attributes(path, draw_attributes(rng, path))
 
 contents_before = contents(paths)
 for path in paths:
