@@ -111,3 +111,35 @@ test "a bad command line gets no forecast" with scenarios {
     expect ran.exit_code == 2 and ran.stdout == "" and ran.stderr.contains(message)
   })
 }
+
+test "a block size in KB or MB is refused, and the message says how to write it" with scenarios {
+  arguments = each(
+    "--free 2600MB --block-size 128KB",
+    "--free 1M --block-size 128KB",
+    "--free 1G --block-size 1mb",
+  )
+
+  with_tree(() => {
+    ran = run_command("top {arguments}")
+    expect ran.exit_code == 2 and ran.stdout == "" and ran.stderr.contains("--block-size")
+    expect ran.stderr.contains("like 128K or as a number of bytes")
+  })
+}
+
+test "other block sizes are accepted, and so is KB in the other options" with scenarios {
+  (arguments, destination, verdict) = each(
+    ("--free 128KB --block-size 128KiB", "128000 free, 131072-byte blocks", "no: 3072 short"),
+    ("--free 1M --block-size 128000", "1048576 free, 128000-byte blocks", "yes: 919352 to spare"),
+    (
+      "--free 1MB --block-size 512B --max-file-size 1KB",
+      "1000000 free, 512-byte blocks, files up to 1000",
+      "yes: 998264 to spare",
+    ),
+  )
+
+  with_tree(() => {
+    ran = run_command("top/a --bytes {arguments}")
+    expect ran.stdout.contains("Destination: {destination}\n")
+    expect ran.stdout.count("0 to 1224  {verdict}\n") == 4
+  })
+}
