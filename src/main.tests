@@ -143,3 +143,26 @@ test "other block sizes are accepted, and so is KB in the other options" with sc
     expect ran.stdout.count("0 to 1224  {verdict}\n") == 4
   })
 }
+
+test "however a block size is spelled, it has one meaning or it's refused" with scenarios {
+  (prefix, scale) =
+    each(("", 1), ("k", 1 << 10), ("m", 1 << 20), ("g", 1 << 30), ("t", 1 << 40), ("p", 1 << 50))
+  with_tree(() => {
+    for suffix in if prefix == "" {
+      ["", "b", "B"][..]
+    } else {
+      ["", "i", "ib", "iB", "b", "B"][..]
+    } {
+      for unit in [prefix + suffix, prefix.upper_ascii() + suffix] {
+        for (number, bytes) in [("128", 128 * scale), ("1.0 ", scale), ("1e3", 1000 * scale)] {
+          ran = run_command("top/a --free 1G --block-size '{(number + unit).trim()}'")
+          if prefix != "" and suffix is "b" | "B" {
+            expect ran.exit_code == 2 and ran.stdout == ""
+          } else {
+            expect ran.stdout.contains(" free, {bytes}-byte blocks\n")
+          }
+        }
+      }
+    }
+  })
+}
