@@ -20,8 +20,6 @@
 - **Should the overhead cover ext2 and ext3?** It doesn't. They can need an index block for each region, so a
   file with 4 KiB of data in every 4 MiB took 8.2 MB, against a forecast of at most 4.2 MB. Allowing
   for that would double the high end for such files on every disk.
-- **Is `--block-size 128KB` 128,000 bytes?** It is, like every other size, though whoever writes it
-  probably means 128K. The data of small files then comes out 2% too low. It could be refused.
 - **Should a plan fail if the destination can't hold symbolic links, as on FAT?** There's no option
   for that, so the answer may be "yes" for a copy that leaves them behind.
 

@@ -34,7 +34,9 @@ For a FAT32 stick:
 
     out/willitfit vms --free 64GB --block-size 32K --max-file-size 4294967295 --no-holes --no-hard-links
 
-`--help` lists the options. G and GiB are powers of 1,024, and GB is a power of 1,000.
+`--help` lists the options. G and GiB are powers of 1,024, and GB is a power of 1,000. A block
+size can't be given in KB, MB or a larger decimal unit, since formatting tools show 131,072 bytes as
+"128 KB". Write it like 128K, or as a number of bytes.
 
 | Exit code | Meaning |
 |-|-|

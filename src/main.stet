@@ -8,7 +8,7 @@ import ./forecast { Forecast }
 import ./holes
 import ./plans { Answer, Destination, FileCount }
 import ./report
-import ./sizes { WrittenSize }
+import ./sizes { WrittenBlockSize, WrittenSize }
 import ./survey
 
 // Forecasts the space that a tree will need on another disk, for each way of copying it.
@@ -16,7 +16,7 @@ import ./survey
 data Options {
   source: cli.File,
   free: WrittenSize,  // the destination's free space, such as 500G or 2TB
-  block_size: WrittenSize = WrittenSize { bytes: 4096 },  // its block or cluster size
+  block_size: WrittenBlockSize = WrittenBlockSize { bytes: 4096 },  // its block or cluster size
   max_file_size: WrittenSize?,  // the largest file that it can hold
   max_files: FileCount?,  // how many more files, folders and links it can hold
   no_holes: Bool,  // it can't keep holes, like FAT and exFAT

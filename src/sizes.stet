@@ -20,6 +20,26 @@ pub WrittenSize is FromText {
   }
 }
 
+// A block size on the command line. Formatting tools write 131,072 bytes as "128 KB", so there's no
+// telling what a decimal unit would mean.
+pub data WrittenBlockSize { bytes: ByteCount }
+
+pub WrittenBlockSize is Shown {
+  fn text(self) -> Text { "{@bytes}" }
+}
+
+pub WrittenBlockSize is FromText {
+  misfit =
+    "must be a size below 8192 PiB, written like 128K or as a number of bytes, not in KB or MB"
+
+  fn read(text: Str) -> WrittenBlockSize? {
+    if decimal_units.any(unit => text.lower_ascii().ends_with(unit)) { return none }
+    WrittenBlockSize { bytes: try settings.SizeBase.binary.parse_size(text) }
+  }
+}
+
+const decimal_units: List<Text> = ["kb", "mb", "gb", "tb", "pb", "eb"]
+
 pub type Style = rounded | exact
 
 const units: List<Text> = ["KiB", "MiB", "GiB", "TiB", "PiB", "EiB"]
