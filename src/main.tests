@@ -166,3 +166,18 @@ test "however a block size is spelled, it has one meaning or it's refused" with 
     }
   })
 }
+
+const fat32 = "--free 64GB --block-size 32K --max-file-size 4294967295 --no-holes --no-hard-links"
+
+test "a tree without symbolic links fits on a disk that has none" with scenarios {
+  with_tree(() => {
+    ran = run_command("top {fat32} --no-symlinks")
+    stdout = run_command("top {fat32}").stdout
+      .replace("no hard links\n", "no hard links, no symbolic links\n")
+    expect ran == CommandResult { stdout } and stdout.count("yes: 59.6 GiB to spare") == 4
+
+    ran_with_limit = run_command("top --free 1M --max-file-size 4 --no-symlinks --bytes")
+    expect ran_with_limit.stdout.contains("4096-byte blocks, files up to 4, no symbolic links\n")
+    expect ran_with_limit.stdout.count("no: a file is too large") == 4
+  })
+}

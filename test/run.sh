@@ -28,6 +28,18 @@ expect_exit 1 "$PROGRAM" tree --free 1.5M --method plain
 expect_exit 1 "$PROGRAM" tree --free 1.5M --no-hard-links
 expect_text out 'no: it needs hard links'
 
+# A FAT32 stick can't hold a symbolic link, even one that leads nowhere.
+fat32="--free 64GB --block-size 32K --max-file-size 4294967295 --no-holes --no-hard-links --no-symlinks"
+mkdir photos
+echo x > photos/a
+ln -s photos shortcut
+expect_exit 0 "$PROGRAM" shortcut $fat32
+for target in a nowhere; do
+  ln -sf $target photos/link
+  expect_exit 1 "$PROGRAM" photos $fat32
+  [ "$(grep -c 'no: it needs symbolic links$' out)" = 4 ] || { cat out; exit 1; }
+done
+
 expect_exit 2 "$PROGRAM" missing --free 1G
 expect_text err 'no such file or folder'
 
