@@ -53,20 +53,31 @@ def data_bytes(file, pages, method, disk):
     return len(blocks) * block_size * copies(file, method)
 
 
+def symlinks():
+    paths = [f"{top}/{name}" for top, *lists in os.walk("tree") for name in sum(lists, [])]
+    return sorted(filter(os.path.islink, paths))
+
+
 def file_count(files, method):
-    return 1 + 2 * SUBFOLDERS + sum(copies(file, method) for file, _ in files)
+    return 1 + SUBFOLDERS + len(symlinks()) + sum(copies(file, method) for file, _ in files)
 
 
-def answer(files, method, options, least, most):
+def verdict(files, method, options, least, most):
+    """Returns the answer, and the first reason for it."""
     needs_links = method in KEEP_LINKS and any(len(file.paths) > 1 for file, _ in files)
-    if (
-        least > options["free"]
-        or any(file.size > options.get("max-file-size", file.size) for file, _ in files)
-        or file_count(files, method) > options.get("max-files", float("inf"))
-        or (needs_links and options.get("no-hard-links"))
-    ):
-        return "no"
-    return "yes" if most <= options["free"] else "unsure"
+    if any(file.size > options.get("max-file-size", file.size) for file, _ in files):
+        return "no", "a file is too large"
+    if needs_links and options.get("no-hard-links"):
+        return "no", "it needs hard links"
+    if symlinks() and options.get("no-symlinks"):
+        return "no", "it needs symbolic links"
+    if file_count(files, method) > options.get("max-files", float("inf")):
+        return "no", f"it makes too many files ({file_count(files, method)})"
+    if least > options["free"]:
+        return "no", f"{least - options['free']} short"
+    if most > options["free"]:
+        return "unsure", "it depends on the overhead"
+    return "yes", f"{options['free'] - most} to spare"
 
 
 def check_list(out, title, scored, top):
@@ -86,17 +97,17 @@ def check(files, options):
     flags = [f"--{name}" if it is True else f"--{name}={it}" for name, it in options.items()]
     command = [os.environ["PROGRAM"], "tree", "--bytes", *flags]
     ran = subprocess.run(command, capture_output=True, text=True)
-    rows = re.findall(r"^(\w+) .* (\d+) +(\d+) to (\d+) +(\w+): ", ran.stdout, re.M)
+    rows = re.findall(r"^(\w+) .* (\d+) +(\d+) to (\d+) +(\w+): (.+)", ran.stdout, re.M)
     methods = [options["method"]] if "method" in options else METHODS
     assert [row[0] for row in rows] == methods and ran.stderr == "", ran
 
     needs = {}
-    for method, data, low, high, said in rows:
+    for method, data, low, high, *said in rows:
         assert int(data) == sum(data_bytes(*each, method, options) for each in files), ran
         needs[method] = (int(data) + int(low), int(data) + int(high))
-        assert said == answer(files, method, options, *needs[method]), ran
+        assert tuple(said) == verdict(files, method, options, *needs[method]), ran
 
-    best = next(word for word in EXIT_CODES if any(row[-1] == word for row in rows))
+    best = next(word for word in EXIT_CODES if any(row[-2] == word for row in rows))
     assert ran.returncode == EXIT_CODES[best], ran
 
     top, limit = options.get("top", 10), options.get("max-file-size", float("inf"))
@@ -122,6 +133,7 @@ def draw_options(rng, files):
         "max-file-size": rng.choice([largest, largest - 1, PAGE]),
         "max-files": file_count(files, method) - rng.choice([0, 1]),
         "no-hard-links": True,
+        "no-symlinks": True,
     }
 
     chosen = {name: value for name, value in extras.items() if rng.random() < 0.35}
@@ -137,6 +149,12 @@ for seed in range(4):
         assert check(files, {"block-size": block_size, "free": 1 << 50})[1] == 0
     for _ in range(25):
         exit_codes.add(check(files, draw_options(rng, files))[1])
+
+    # Any one symbolic link is too many for a disk that has none, wherever it is.
+    for link in rng.sample(symlinks(), SUBFOLDERS):
+        assert check(files, {"block-size": PAGE, "free": 1 << 50, "no-symlinks": True})[1] == 1
+        os.remove(link)
+    assert check(files, {"block-size": PAGE, "free": 1 << 50, "no-symlinks": True})[1] == 0
     shutil.rmtree("tree")
 
 assert exit_codes == set(EXIT_CODES.values()), exit_codes
