@@ -20,8 +20,6 @@
 - **Should the overhead cover ext2 and ext3?** It doesn't. They can need an index block for each region, so a
   file with 4 KiB of data in every 4 MiB took 8.2 MB, against a forecast of at most 4.2 MB. Allowing
   for that would double the high end for such files on every disk.
-- **Should a plan fail if the destination can't hold symbolic links, as on FAT?** There's no option
-  for that, so the answer may be "yes" for a copy that leaves them behind.
 
 ## Rules that must always hold
 1. If I'm told that a copy fits, its data and the high end of its overhead are within my free
@@ -35,6 +33,7 @@
 6. I'm never told that a tree fits if part of it couldn't be seen.
 7. Asking changes none of my files, nor their attributes.
 8. If I'm told that a copy to ext4 fits, it fits with its extended attributes too.
+9. I'm never told that a tree with a symbolic link fits on a disk that I said has none.
 
 ## Other rules
 - A file that takes at least its own size at the source is counted as full, since `cp` and `tar`
@@ -54,6 +53,10 @@
   Other disks that are mounted in the tree are included.
 - With `--no-holes`, every method fills holes. With `--no-hard-links`, a method that keeps links
   fails if the tree has any.
+- With `--no-symlinks`, every method fails if there's a symbolic link below the source, even a
+  dangling one. The figures and lists are the same as without it.
+- A "no" gives the first reason that applies: a file that's too large, hard links, symbolic links,
+  too many files, and then space.
 - A file that's replaced, resized or removed while it's being mapped is counted as full, at the size
   that it had when the walk met it. One that's removed before it's examined is left out. If
   that changes a folder that the walk is inside, the answer is "unsure" at best.

@@ -32,7 +32,7 @@ Swelling under plain: 2 files
 
 For a FAT32 stick:
 
-    out/willitfit vms --free 64GB --block-size 32K --max-file-size 4294967295 --no-holes --no-hard-links
+    out/willitfit vms --free 64GB --block-size 32K --max-file-size 4294967295 --no-holes --no-hard-links --no-symlinks
 
 `--help` lists the options. G and GiB are powers of 1,024, and GB is a power of 1,000. A block
 size can't be given in KB, MB or a larger decimal unit, since formatting tools show 131,072 bytes as

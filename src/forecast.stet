@@ -120,6 +120,11 @@ pub fn Forecast.answer(self) -> Answer {
     not any item in @items { item.kind is :file(map) and map.size > limit }
   }
 
+  // Nor if the tree has a symbolic link, and the disk has none.
+  claim if result == :yes and not @destination.has_symlinks {
+    not any item in @items { item.kind is :symlink(_) }
+  }
+
   if @plans.any(plan => @verdict(plan).answer == :yes) { return :yes }
   if @plans.any(plan => @verdict(plan).answer == :unsure) { :unsure } else { :no }
 }

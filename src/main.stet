@@ -21,6 +21,7 @@ data Options {
   max_files: FileCount?,  // how many more files, folders and links it can hold
   no_holes: Bool,  // it can't keep holes, like FAT and exFAT
   no_hard_links: Bool,  // it has no hard links, like FAT and exFAT
+  no_symlinks: Bool,  // it has no symbolic links, like FAT and exFAT
   method: Method?,  // judge only this way of copying
   top: FileCount = 10,  // how many files to name in each list
   bytes: Bool,  // show sizes as exact numbers of bytes
@@ -50,6 +51,7 @@ fn Options.destination(self) -> Destination {
     max_files: @max_files,
     has_holes: not @no_holes,
     has_hard_links: not @no_hard_links,
+    has_symlinks: not @no_symlinks,
   }
 }
 
@@ -85,6 +87,7 @@ fn make_forecast(options: Options) -> Forecast {
       and result.destination.max_files == options.max_files
       and result.destination.has_holes != options.no_holes
       and result.destination.has_hard_links != options.no_hard_links
+      and result.destination.has_symlinks != options.no_symlinks
   }
 
   claim if succeeds {

@@ -12,6 +12,7 @@ pub data Destination {
   max_files: FileCount? = none,  // Folders and links count too, since each takes an inode.
   has_holes: Bool = true,
   has_hard_links: Bool = true,
+  has_symlinks: Bool = true,
 }
 
 // Returns what a method amounts to here. A disk without holes fills them in, and says nothing.
@@ -27,6 +28,11 @@ fn Destination.refuses_links(self, method: Method, item: Item) -> Bool {
   not @has_hard_links and method.keeps_links and item.names > 1
 }
 
+// Every method copies a symbolic link as a link.
+fn Destination.refuses_symlink(self, item: Item) -> Bool {
+  not @has_symlinks and item.kind is :symlink(_)
+}
+
 // It's the file's length that counts, and not the space that it takes.
 pub fn Destination.is_too_large(self, item: Item) -> Bool {
   item.kind is :file(map) and @max_file_size is some(limit) and map.size > limit
@@ -34,14 +40,15 @@ pub fn Destination.is_too_large(self, item: Item) -> Bool {
 
 pub type Answer = yes | unsure | no
 
-pub table Verdict | answer: Answer {
-  fits            | :yes
-  tight           | :unsure  // It fits with the low end of the overhead, but not the high end.
-  partly_unseen   | :unsure
-  no_room         | :no
-  too_many_files  | :no
-  links_refused   | :no
-  file_too_large  | :no
+pub table Verdict  | answer: Answer {
+  fits             | :yes
+  tight            | :unsure  // It fits with the low end of the overhead, but not the high end.
+  partly_unseen    | :unsure
+  no_room          | :no
+  too_many_files   | :no
+  symlinks_refused | :no
+  links_refused    | :no
+  file_too_large   | :no
 }
 
 // Running totals, so that a tree needn't be kept in memory. Sparse files are free to make, so a
@@ -56,6 +63,7 @@ pub type Plan {
   pub readonly files: i128 = 0,
   has_oversized_file: Bool = false,
   has_refused_link: Bool = false,
+  has_refused_symlink: Bool = false,
   items: ProofOnly<List<Item>> = proof_only([]),
 }
   claim @data == @items.sum(item => @method.data_bytes(item, @destination.block_size))
@@ -64,6 +72,7 @@ pub type Plan {
   claim @files == @items.sum(item => @method.copies(item))
   claim @has_oversized_file == @items.any(item => @destination.is_too_large(item))
   claim @has_refused_link == @items.any(item => @destination.refuses_links(@method, item))
+  claim @has_refused_symlink == @items.any(item => @destination.refuses_symlink(item))
   claim @method == @destination.effect_of(@requested)
   claim 0 <= @low_overhead <= @high_overhead
   claim @data >= @items.sum(item => bytes_to_copy(item)) and @files >= @items.size
@@ -95,6 +104,7 @@ pub fn Plan.add(edit self, item: Item) {
   @files += @method.copies(item)
   if @destination.is_too_large(item) { @has_oversized_file = true }
   if @destination.refuses_links(@method, item) { @has_refused_link = true }
+  if @destination.refuses_symlink(item) { @has_refused_symlink = true }
   @items = proof_only(@items + [item])
 }
 
@@ -109,18 +119,25 @@ pub fn Plan.verdict(self, saw_everything: Bool) -> Verdict {
   }
 
   spec needs_links = @requested.keeps_links and any item in @items { item.names > 1 }
+  spec lacks_links = needs_links and not @destination.has_hard_links
+  spec lacks_symlinks = not @destination.has_symlinks
+    and any item in @items { item.kind is :symlink(_) }
   spec breaks_a_limit = breaks_size_limit
-    or (needs_links and not @destination.has_hard_links)
+    or lacks_links
+    or lacks_symlinks
     or (@destination.max_files is some(most) and @files > most)
 
   // A file above the size limit fails the plan, whatever the total.
   claim (result == :file_too_large) == breaks_size_limit
+  claim (result == :symlinks_refused)
+    == (lacks_symlinks and not breaks_size_limit and not lacks_links)
   claim (result.answer == :no) == (breaks_a_limit or @data + @low_overhead > @destination.free)
   claim (result.answer == :yes)
     == (saw_everything and not breaks_a_limit and @data + @high_overhead <= @destination.free)
 
   if @has_oversized_file { return :file_too_large }
   if @has_refused_link { return :links_refused }
+  if @has_refused_symlink { return :symlinks_refused }
   if @destination.max_files is some(max_files) and @files > max_files { return :too_many_files }
   if @least_need() > @destination.free { return :no_room }
   if not saw_everything { return :partly_unseen }

@@ -60,3 +60,16 @@ test "a disk without hard links fails only a copy that would make one" {
   expect plan_for(:sparse, unlinked, [full_file("a", 1, names: 2)]).verdict(true) == :fits
   expect plan_for(:archive, unlinked, [full_file("a", 1)]).verdict(true) == :fits
 }
+
+test "a symbolic link fails every method on a disk without them, after size and hard links" {
+  method = each(Method.all)
+  saw_everything = each(true, false)
+  items = [other_item("link", :symlink(1)), full_file("a", 10, names: 2)]
+  full = Destination { ..roomy, has_symlinks: false, free: 0, max_files: 0 }
+  expect plan_for(method, full, items).verdict(saw_everything) == :symlinks_refused
+  expect plan_for(method, Destination { ..full, max_file_size: 9 }, items).verdict(saw_everything)
+    == :file_too_large
+  expect plan_for(method, Destination { ..full, has_hard_links: false }, items)
+      .verdict(saw_everything)
+    == if method.keeps_links { :links_refused } else { :symlinks_refused }
+}

@@ -41,6 +41,7 @@ fn describe(destination: Destination, style: Style) -> Text {
 
   if not destination.has_holes { parts.push("no holes") }
   if not destination.has_hard_links { parts.push("no hard links") }
+  if not destination.has_symlinks { parts.push("no symbolic links") }
   parts.join(", ")
 }
 
@@ -70,6 +71,7 @@ fn explain(plan: Plan, verdict: Verdict, style: Style) -> Text {
     :no_room => "{style.show(plan.least_need() - free)} short"
     :too_many_files => "it makes too many files ({plan.files})"
     :links_refused => "it needs hard links"
+    :symlinks_refused => "it needs symbolic links"
     :file_too_large => "a file is too large"
   }
 
