@@ -1,5 +1,6 @@
 // All that's learned from one walk: a plan for each method, and what the source holds.
 import ./copying { Item, Method }
+import ./overhead
 import ./plans { Answer, Destination, FileCount, Plan, Verdict, bytes_to_copy }
 import ./ranking { Entry, Ranking }
 import ./swelling
@@ -113,8 +114,15 @@ pub fn Forecast.answer(self) -> Answer {
   // Nobody starts a copy on the strength of a tree that was only partly seen.
   claim if @unreadable > 0 { result != :yes }
 
-  // Nor is anyone told yes if their bytes alone, or their files, are more than the disk can take.
+  // Nor is anyone told yes if their bytes, their attributes or their files are more than the disk
+  // can take.
   claim if result == :yes { @items.sum(item => bytes_to_copy(item)) <= @destination.free }
+  claim if result == :yes {
+    @items.sum(item => bytes_to_copy(item))
+        + @items.sum(item => overhead.value_bytes(item.attributes))
+      <= @destination.free
+  }
+
   claim if result == :yes and @destination.max_files is some(most) { @items.size <= most }
   claim if result == :yes and @destination.max_file_size is some(limit) {
     not any item in @items { item.kind is :file(map) and map.size > limit }

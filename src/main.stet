@@ -108,6 +108,7 @@ fn make_forecast(options: Options) -> Forecast {
 
   // A file that can't be examined is never passed over in silence.
   claim if succeeds and file_trees.metadata_of failed _ { result.unreadable > 0 }
+  claim if succeeds and attributes.Attributes.list failed _ { result.unreadable > 0 }
 
   var forecast = Forecast(options.destination(), options.method, options.top)
   survey.walk(options.source.path(), finding => record(edit forecast, finding))

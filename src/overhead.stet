@@ -31,9 +31,16 @@ pub fn low(method: Method, item: Item) -> i128 {
   i128(item.names) * lean_entry_bytes + item.name_bytes + i128(target_bytes) * method.copies(item)
 }
 
+pub spec fn value_bytes(attributes: [Attribute]) -> Int {
+  attributes.sum(attribute => attribute.value_bytes)
+}
+
 // Returns what a wasteful file system takes.
 pub fn high(method: Method, item: Item, block_size: BlockSize) -> i128 {
   claim result >= low(method, item)
+
+  // Each copy has room for the values of its attributes.
+  claim result >= low(method, item) + method.copies(item) * value_bytes(item.attributes)
 
   entries =
     i128(item.names) * wasteful_entry_bytes + i128(item.name_bytes) * wasteful_bytes_per_name_byte
@@ -52,6 +59,8 @@ pub fn high(method: Method, item: Item, block_size: BlockSize) -> i128 {
 // Returns the space that one copy's attributes take outside its inode. Any method may be told to
 // keep them.
 fn attribute_bytes(attributes: [Attribute], block_size: BlockSize) -> i128 {
+  claim result >= 0 and result + attribute_bytes_in_inode >= value_bytes(attributes)
+
   entries = attributes.sum(attribute => entry_bytes(attribute))
   packed = entries + attributes.sum(attribute => i128(attribute.value_bytes.round_up(4)))
   if packed <= attribute_bytes_in_inode { return 0 }

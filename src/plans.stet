@@ -76,6 +76,7 @@ pub type Plan {
   claim @method == @destination.effect_of(@requested)
   claim 0 <= @low_overhead <= @high_overhead
   claim @data >= @items.sum(item => bytes_to_copy(item)) and @files >= @items.size
+  claim @high_overhead >= @items.sum(item => overhead.value_bytes(item.attributes))
 
 pub spec fn bytes_to_copy(item: Item) -> Int {
   if item.kind is :file(map) { map.regions.sum(region => region.end - region.start) } else { 0 }

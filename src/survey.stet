@@ -103,6 +103,14 @@ fn visit(source: Path, entry: file_trees.WalkEntry, edit linked: Linked, report:
 
 // `below` is the path from the source, which is empty for the source itself.
 fn describe(source: Path, below: [u8], metadata: Metadata, report: fn(Finding)) -> Item {
+  // The system is asked for this name's attributes, and the item has just those.
+  claim Attributes.list.calls.size == 1
+  claim before Attributes.list(asked_source, asked_below) {
+    asked_source == system.raw_name_bytes(source.display()) and asked_below == below
+  }
+
+  claim every Attributes.list returned listed { result.attributes == listed }
+
   path: Text = if below.is_empty() { "." } else { system.decode_file_name(below) }
   attributes = Attributes.list(system.raw_name_bytes(source.display()), below) catch e {
     report(:attributes_unreadable(path, e.message))
