@@ -48,8 +48,8 @@ For a FAT32 stick:
   file that's moved from a folder that the walk hasn't reached to one that it has finished.
 - Reserved space (fallocate) can make the high overhead far too large. Each reserved block is taken
   to lie by itself, which overstates one big reservation on a disk with larger blocks.
-- A block size can't be given in KB, MB or a larger decimal unit, since formatting tools show 131,072
-  bytes as "128 KB". Write it like 128K, or as a number of bytes.
+- A block size can't be given in KB, MB or a larger decimal unit, since formatting tools show
+  131,072 bytes as "128 KB". Write it like 128K, or as a number of bytes.
 - ext2 and ext3 aren't covered. Widely scattered data can take twice the forecast there.
 - Attributes get the space that they'd take on ext4 with its usual 256-byte inodes. With the old
   128-byte ones, even a short label takes a block. Without `ea_inode`, ext4 refuses more than about
