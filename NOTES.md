@@ -1,7 +1,11 @@
 # Notes
 
 ## Open questions about the spec
-None.
+- Should more be refused than the five reasons in README.md? Rule 10 is kept for just those, since
+  the ticket lists no others. These can still get "yes": a case clash in an ext4 or tmpfs folder
+  that has `casefold` on, a name of over 255 bytes from an NTFS or exFAT source, a symbolic link
+  whose target is too long for XFS or for a small ext4 block, a FAT32 folder with over 65,536
+  entries, and a name such as `LONGFI~1.TXT` that FAT32 has given to another as its short form.
 
 ## Rules that must always hold
 1. If I'm told that a copy fits, its data and the high end of its overhead are within my free
@@ -13,9 +17,13 @@ None.
 5. A file with several names is counted once if the copy keeps hard links, and once for each name
    if it doesn't.
 6. I'm never told that a tree fits if part of it couldn't be seen.
-7. Asking changes none of my files, nor their attributes.
+7. Asking changes none of my files, nor their attributes, and writes nothing at the destination.
 8. If I'm told that a copy to ext4 fits, it fits with its extended attributes too.
 9. I'm never told that a tree with a symbolic link fits on a disk that I said has none.
+10. I'm never told that a tree fits on a file system that can't store one of its names, or would
+    take two of them for one.
+11. With `--to` alone, I'm never told "yes" for more than that disk has free, or for a file system
+    that the program doesn't know.
 
 ## Other rules
 - The destination has two file limits: the largest size of one file, and the number of files.
@@ -33,7 +41,9 @@ None.
 - The high overhead allows for extended attributes, access control lists included, once for each
   copy, under every method. They're free if they fit in the 88 bytes that a 256-byte ext4 inode has
   for them. Otherwise they take a block, or blocks for each value if they pass one block or 4 KiB.
-- Only the space for attributes is judged, and not whether the destination will accept them.
+- ext4 is taken to have `ea_inode` off, so it can't store attributes that pass one block or 4 KiB.
+  They still count as above, with 1,024 bytes for each value's inode. Elsewhere only their space is
+  judged.
 - A name whose attributes can't be read counts as unreadable, and its data still counts. A folder
   that can't be listed either counts twice. A disk that doesn't support attributes has none.
 - The size limit applies to a file's length, holes included. A file exactly at the limit passes.
@@ -43,10 +53,20 @@ None.
   Other disks that are mounted in the tree are included.
 - With `--no-holes`, every method fills holes. With `--no-hard-links`, a method that keeps links
   fails if the tree has any.
-- With `--no-symlinks`, every method fails if there's a symbolic link below the source, even a
-  dangling one. The figures and lists are the same as without it.
+- On a disk without symbolic links, every method fails if there's one below the source, even a
+  dangling one. Each is listed under "Can't be stored", and still counts in the figures.
 - A "no" gives the first reason that applies: a file that's too large, hard links, symbolic links,
-  too many files, and then space.
+  another name that can't be stored, too many files, and then space.
+- "The file system is unknown" only replaces a "yes". Any other "unsure" keeps its own reason. An
+  unknown file system has no limits of its own, and its inodes are taken to need space.
+- `--fs` replaces the type that `--to` read, along with that type's limits. ext4's largest file goes
+  by the block size that's shown, even if that was typed.
+- The folder of `--to` is checked even if every figure is typed. Whether I may write in it isn't.
+  If Linux doesn't say what it's mounted as, its file system is unknown.
+- A name that's refused for an earlier reason still makes the others in its clash count. One that
+  can't be examined isn't judged, and counts as unreadable.
+- "Can't be stored" is in the order of the paths' own bytes, even if they aren't UTF-8. The source
+  sorts as ".".
 - A file that's written to while it's mapped isn't counted as full, so long as it keeps its device,
   inode number and size.
 - A folder whose names change while the walk is inside it counts as unreadable. A change before or
