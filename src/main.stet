@@ -4,6 +4,7 @@ import io
 import system
 import ./attributes
 import ./copying { Method }
+import ./file_systems { FileSystem }
 import ./forecast { Forecast }
 import ./holes
 import ./plans { Answer, Destination, FileCount }
@@ -15,20 +16,22 @@ import ./survey
 // Exits with 0 if a method fits, 1 if none does, 2 if there's no forecast and 3 if it's unsure.
 data Options {
   source: cli.File,
-  free: WrittenSize,  // the destination's free space, such as 500G or 2TB
-  block_size: WrittenBlockSize = WrittenBlockSize { bytes: 4096 },  // its block or cluster size
-  max_file_size: WrittenSize?,  // the largest file that it can hold
-  max_files: FileCount?,  // how many more files, folders and links it can hold
-  no_holes: Bool,  // it can't keep holes, like FAT and exFAT
-  no_hard_links: Bool,  // it has no hard links, like FAT and exFAT
-  no_symlinks: Bool,  // it has no symbolic links, like FAT and exFAT
-  method: Method?,  // judge only this way of copying
-  top: FileCount = 10,  // how many files to name in each list
-  bytes: Bool,  // show sizes as exact numbers of bytes
-} where block_size.bytes >= 1, "--block-size must be at least one byte"
+  fs: FileSystem?,                // the destination's file system
+  free: WrittenSize,              // its free space, such as 500G or 2TB
+  block_size: WrittenBlockSize?,  // its block or cluster size (by default the usual one, or 4096)
+  max_file_size: WrittenSize?,    // the largest file that it can hold
+  max_files: FileCount?,          // how many more files, folders and links it can hold
+  no_holes: Bool,                 // it can't keep holes, like FAT and exFAT
+  no_hard_links: Bool,            // it has no hard links, like FAT and exFAT
+  no_symlinks: Bool,              // it has no symbolic links, like FAT and exFAT
+  method: Method?,                // judge only this way of copying
+  top: FileCount = 10,            // how many files to name in each list
+  bytes: Bool,                    // show sizes as exact numbers of bytes
+} where block_size?.bytes != 0, "--block-size must be at least one byte"
 
 Options is cli.Cli {
   source as "SOURCE",
+  fs as "--fs",
   free as "--free SIZE",
   block_size as "--block-size SIZE",
   max_file_size as "--max-file-size SIZE",
@@ -36,6 +39,7 @@ Options is cli.Cli {
 }
 
 const no_forecast: u8 = 2
+const default_block_size = 4096
 
 table exit_code(answer: Answer) -> u8 {
   :yes    => 0
@@ -43,15 +47,42 @@ table exit_code(answer: Answer) -> u8 {
   :unsure => 3
 }
 
+fn lower_limit(a: i128?, b: i128?) -> i128? {
+  if a is some(first) and b is some(second) { min(first, second) } else { a else b }
+}
+
 fn Options.destination(self) -> Destination {
+  claim result.file_system == @fs and result.free == @free.bytes and result.max_files == @max_files
+  claim result.block_size == (@block_size?.bytes else match @fs {
+    some(:fat32) => 32 * 1024
+    some(:exfat) => 128 * 1024
+    else => 4 * 1024
+  })
+
+  // An option can add to the file system's own limits, but never lifts one.
+  claim every size: Int {
+    (result.max_file_size is some(limit) and size > limit)
+      == ((@max_file_size is some(typed) and size > typed.bytes)
+        or (@fs is some(:ext4) and size > 4_294_967_295 * result.block_size)
+        or (@fs is some(:fat32) and size > 4_294_967_295))
+  }
+
+  spec has_them = @fs is not some(:fat32 | :exfat)
+  claim result.has_holes == (has_them and not @no_holes)
+  claim result.has_hard_links == (has_them and not @no_hard_links)
+  claim result.has_symlinks == (has_them and not @no_symlinks)
+
+  block_size = @block_size?.bytes else @fs?.usual_block_size else default_block_size
+  is_fat = @fs?.is_fat else false
   Destination {
-    block_size: @block_size.bytes,
+    file_system: @fs,
+    block_size,
     free: @free.bytes,
-    max_file_size: @max_file_size?.bytes,
+    max_file_size: lower_limit(@max_file_size?.bytes, @fs?.max_file_size(block_size)),
     max_files: @max_files,
-    has_holes: not @no_holes,
-    has_hard_links: not @no_hard_links,
-    has_symlinks: not @no_symlinks,
+    has_holes: not (@no_holes or is_fat),
+    has_hard_links: not (@no_hard_links or is_fat),
+    has_symlinks: not (@no_symlinks or is_fat),
   }
 }
 
@@ -80,16 +111,7 @@ fn record(edit forecast: Forecast, finding: survey.Finding) {
 
 fn make_forecast(options: Options) -> Forecast {
   // The forecast is for the disk, the methods and the lists that were asked for.
-  claim if succeeds {
-    result.destination.block_size == options.block_size.bytes
-      and result.destination.free == options.free.bytes
-      and result.destination.max_file_size == options.max_file_size?.bytes
-      and result.destination.max_files == options.max_files
-      and result.destination.has_holes != options.no_holes
-      and result.destination.has_hard_links != options.no_hard_links
-      and result.destination.has_symlinks != options.no_symlinks
-  }
-
+  claim if succeeds { result.destination == options.destination() }
   claim if succeeds {
     result.plans.map(plan => plan.requested)
       == if options.method is some(method) { [method] } else { Method.all }

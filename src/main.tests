@@ -100,6 +100,8 @@ test "a bad command line gets no forecast" with scenarios {
   (arguments, message) = each(
     ("nowhere --free 1G", "\"nowhere\": no such file or folder"),
     ("top", "--free is needed"),
+    ("top --fs ext4", "--free is needed"),
+    ("top --free 1G --fs ntfs", "--fs has to be one of ext4, xfs, btrfs, tmpfs, fat32, exfat"),
     ("top --free lots", "must be a size"),
     ("top --free 1G --block-size 0", "--block-size must be at least one byte"),
     ("top --free 1G --max-files -1", "can't be negative"),
@@ -179,5 +181,39 @@ test "a tree without symbolic links fits on a disk that has none" with scenarios
     ran_with_limit = run_command("top --free 1M --max-file-size 4 --no-symlinks --bytes")
     expect ran_with_limit.stdout.contains("4096-byte blocks, files up to 4, no symbolic links\n")
     expect ran_with_limit.stdout.count("no: a file is too large") == 4
+  })
+}
+
+const fat_lacks = "no holes, no hard links, no symbolic links"
+
+test "a file system has its own blocks, limits and overhead" with scenarios {
+  (name, rest, high) = each(
+    ("ext4", "4096-byte blocks, files up to 17592186040320", 200),
+    ("xfs", "4096-byte blocks", 1224),
+    ("btrfs", "4096-byte blocks", 1224),
+    ("tmpfs", "4096-byte blocks", 1224),
+    ("fat32", "32768-byte blocks, files up to 4294967295, {fat_lacks}", 200),
+    ("exfat", "131072-byte blocks, {fat_lacks}", 200),
+  )
+
+  with_tree(() => {
+    ran = run_command("top/a --fs {name} --free 1MB --bytes")
+    expect ran.stdout.contains("Destination: {name}, 1000000 free, {rest}\n")
+    expect ran.exit_code == 0 and ran.stdout.count(" 0 to {high}  yes") == 4
+  })
+}
+
+test "the lower size limit applies, and ext4's is in blocks" with scenarios {
+  (arguments, limit, code) = each(
+    ("--fs fat32 --max-file-size 8G", "4294967295,", 0),
+    ("--fs fat32 --max-file-size 4", "4,", 1),
+    ("--fs xfs --max-file-size 8G", "8589934592\n", 0),
+    ("--fs ext4 --block-size 1K --max-file-size 1P", "4398046510080\n", 0),
+    ("--fs ext4 --block-size 1T", "4722366481770133585920\n", 0),
+  )
+
+  with_tree(() => {
+    ran = run_command("top --free 1P --bytes {arguments}")
+    expect ran.exit_code == code and ran.stdout.contains("files up to {limit}")
   })
 }

@@ -1,5 +1,5 @@
-// Estimates the space that a copy takes beyond its data. That depends on the kind of file system,
-// which the user doesn't give, so it's a range from a lean one to a wasteful one.
+// Estimates the space that a copy takes beyond its data. That depends on the file system and on how
+// it was made, so it's a range from a lean one to a wasteful one.
 import ./attributes { Attribute }
 import ./blocks { BlockSize, DataMap }
 import ./copying { Item, Method }
@@ -36,7 +36,12 @@ pub spec fn value_bytes(attributes: [Attribute]) -> Int {
 }
 
 // Returns what a wasteful file system takes.
-pub fn high(method: Method, item: Item, block_size: BlockSize) -> i128 {
+pub fn high(
+  method: Method,
+  item: Item,
+  block_size: BlockSize,
+  inodes_take_space: Bool = true,
+) -> i128 {
   claim result >= low(method, item)
 
   // Each copy has room for the values of its attributes.
@@ -52,8 +57,8 @@ pub fn high(method: Method, item: Item, block_size: BlockSize) -> i128 {
     :special => 0
   }
 
-  entries
-    + (inode_bytes + extra + attribute_bytes(item.attributes, block_size)) * method.copies(item)
+  own_inode = if inodes_take_space { inode_bytes } else { 0 }
+  entries + (own_inode + extra + attribute_bytes(item.attributes, block_size)) * method.copies(item)
 }
 
 // Returns the space that one copy's attributes take outside its inode. Any method may be told to

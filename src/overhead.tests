@@ -107,3 +107,10 @@ test "reading a file can't turn a yes into a no" (pages: List<Page>, method: Met
     }
   }
 }
+
+test "where inodes take no space, each copy saves its own and no other" {
+  method = each(Method.all)
+  item = Item { ..full_file("a", 1, names: 3), attributes: [attribute("user.a", each(0, 5000))] }
+  expect high(method, item, 4096) - high(method, item, 4096, inodes_take_space: false)
+    == if method is :links | :archive { 1024 } else { 3 * 1024 }
+}

@@ -1,14 +1,16 @@
 // Adds up what a tree needs under one copying method, and decides whether that fits.
 import ./blocks { BlockSize, ByteCount }
 import ./copying { Item, Method }
+import ./file_systems { FileSystem }
 import ./overhead
 
 pub type FileCount = Int where 0 <= it, "can't be negative"
 
 pub data Destination {
+  file_system: FileSystem? = none,
   block_size: BlockSize,
   free: ByteCount,
-  max_file_size: ByteCount? = none,
+  max_file_size: i128? = none,   // A limit that's given in blocks can pass 64 bits.
   max_files: FileCount? = none,  // Folders and links count too, since each takes an inode.
   has_holes: Bool = true,
   has_hard_links: Bool = true,
@@ -31,6 +33,10 @@ fn Destination.refuses_links(self, method: Method, item: Item) -> Bool {
 // Every method copies a symbolic link as a link.
 fn Destination.refuses_symlink(self, item: Item) -> Bool {
   not @has_symlinks and item.kind is :symlink(_)
+}
+
+fn Destination.high_overhead(self, method: Method, item: Item) -> i128 {
+  overhead.high(method, item, @block_size, @file_system?.inodes_take_space else true)
 }
 
 // It's the file's length that counts, and not the space that it takes.
@@ -68,7 +74,7 @@ pub type Plan {
 }
   claim @data == @items.sum(item => @method.data_bytes(item, @destination.block_size))
   claim @low_overhead == @items.sum(item => overhead.low(@method, item))
-  claim @high_overhead == @items.sum(item => overhead.high(@method, item, @destination.block_size))
+  claim @high_overhead == @items.sum(item => @destination.high_overhead(@method, item))
   claim @files == @items.sum(item => @method.copies(item))
   claim @has_oversized_file == @items.any(item => @destination.is_too_large(item))
   claim @has_refused_link == @items.any(item => @destination.refuses_links(@method, item))
@@ -101,7 +107,7 @@ pub fn Plan.add(edit self, item: Item) {
 
   @data += @method.data_bytes(item, @destination.block_size)
   @low_overhead += overhead.low(@method, item)
-  @high_overhead += overhead.high(@method, item, @destination.block_size)
+  @high_overhead += @destination.high_overhead(@method, item)
   @files += @method.copies(item)
   if @destination.is_too_large(item) { @has_oversized_file = true }
   if @destination.refuses_links(@method, item) { @has_refused_link = true }

@@ -29,11 +29,10 @@ fn summary(forecast: Forecast, style: Style) -> Text {
 }
 
 fn describe(destination: Destination, style: Style) -> Text {
-  var parts: List<Text> = [
-    "{style.show(destination.free)} free",
-    "{destination.block_size}-byte blocks",
-  ]
-
+  var parts = List<Text>()
+  if destination.file_system is some(file_system) { parts.push(file_system.name) }
+  parts.push("{style.show(destination.free)} free")
+  parts.push("{destination.block_size}-byte blocks")
   if destination.max_file_size is some(size) { parts.push("files up to {style.show(size)}") }
   if destination.max_files is some(count) {
     parts.push("room for {count.with_noun("file", "files")}")
