@@ -1,6 +1,7 @@
 // The ways to copy a tree, and the space that each one takes for a file's data.
 import ./attributes { Attribute }
 import ./blocks { BlockSize, ByteCount, DataMap }
+import ./ranking { Listed }
 
 pub table Method | keeps_holes: Bool | keeps_links: Bool | example: Str {
   plain          | false             | false             | "rsync -a"
@@ -23,6 +24,10 @@ pub data Item {
   names: NameCount = 1,                 // its names inside the tree
   name_bytes: ByteCount,                // the total length of those names, without their folders
   attributes: List<Attribute> = [],
+}
+
+pub Item is Listed {
+  fn path_bytes(self) -> [u8] { @path.bytes }
 }
 
 // Returns the number of separate files that the item becomes.

@@ -9,8 +9,8 @@ pub type Forecast {
   pub readonly destination: Destination,
   pub readonly plans: List<Plan>,
   pub readonly hungriest_method: Method,
-  pub readonly swollen: Ranking,    // by growth under `hungriest_method`
-  pub readonly oversized: Ranking,  // by size
+  pub readonly swollen: Ranking<Item>,    // by growth under `hungriest_method`
+  pub readonly oversized: Ranking<Item>,  // by size
   pub readonly folders: Int = 0,
   pub readonly files: Int = 0,  // all but the folders, with each hard link counted
   pub readonly on_disk: i128 = 0,
@@ -30,12 +30,12 @@ pub type Forecast {
     == @items.flat_map(item => if_swollen(item, @hungriest_method, @destination))
   claim @oversized.offers == @items.flat_map(item => if_oversized(item, @destination))
 
-spec fn if_swollen(item: Item, method: Method, destination: Destination) -> [Entry] {
+spec fn if_swollen(item: Item, method: Method, destination: Destination) -> [Entry<Item>] {
   growth = swelling.growth(method, item, destination.block_size)
   if growth > 0 { [Entry { score: growth, item }] } else { [] }
 }
 
-spec fn if_oversized(item: Item, destination: Destination) -> [Entry] {
+spec fn if_oversized(item: Item, destination: Destination) -> [Entry<Item>] {
   :file(map) = item.kind else return []
   limit = destination.max_file_size else return []
   if map.size > limit { [Entry { score: map.size, item }] } else { [] }

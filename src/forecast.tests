@@ -15,7 +15,7 @@ test "the answer is the best of the methods that were asked about" {
   expect forecast_for(one_megabyte, each(Method.plain, :links, :sparse), items).answer() == :no
 }
 
-fn listed(ranking: Ranking) -> List<Text> {
+fn listed(ranking: Ranking<Item>) -> List<Text> {
   ranking.best().map(entry => "{entry.item.path} {entry.score}")
 }
 

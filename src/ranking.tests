@@ -1,9 +1,10 @@
+import ./copying { Item }
 import ./samples { full_file }
 
 type Few = Int where 0 <= it <= 4
 
 test "matches picking the best that's left, over and over" (scores: List<Few>, limit: Few) {
-  var ranking = Ranking(limit)
+  var ranking = Ranking<Item>(limit)
 
   // The later paths sort first, so the order of arrival can't settle a tie by luck.
   paths = List.filled_by(scores.size, at => (scores.size - at).zero_pad(6))

@@ -1,5 +1,6 @@
 // Writes a forecast for a person to read.
 import unicode
+import ./copying { Item }
 import ./forecast { Forecast }
 import ./plans { Destination, Plan, Verdict }
 import ./ranking { Ranking }
@@ -77,7 +78,7 @@ fn explain(plan: Plan, verdict: Verdict, style: Style) -> Text {
   "{verdict.answer.name}: {reason}"
 }
 
-fn oversized_list(oversized: Ranking, style: Style) -> Text {
+fn oversized_list(oversized: Ranking<Item>, style: Style) -> Text {
   var rows: List<List<Text>> = [["Size", "File"]]
   for entry in oversized.best() { rows.push([style.show(entry.score), entry.item.path]) }
   file_list("Above the size limit", oversized.offered, rows, [:right])
