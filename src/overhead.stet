@@ -66,16 +66,26 @@ pub fn high(
 fn attribute_bytes(attributes: [Attribute], block_size: BlockSize) -> i128 {
   claim result >= 0 and result + attribute_bytes_in_inode >= value_bytes(attributes)
 
-  entries = attributes.sum(attribute => entry_bytes(attribute))
-  packed = entries + attributes.sum(attribute => i128(attribute.value_bytes.round_up(4)))
+  packed = packed_bytes(attributes)
   if packed <= attribute_bytes_in_inode { return 0 }
-  if attribute_block_header_bytes + packed <= min(block_size, attribute_block_bytes) {
-    return block_size
-  }
+  if not passes_one_block(packed, block_size) { return block_size }
 
-  // Past one block, ext4 may keep each value as a file of its own (ea_inode).
+  // Past one block, a disk may keep each value as a file of its own, as ext4 does with ea_inode.
+  entries = attributes.sum(attribute => entry_bytes(attribute))
   blocks_for(attribute_block_header_bytes + entries, block_size) * block_size
     + attributes.sum(attribute => value_file_bytes(attribute, block_size))
+}
+
+// Returns the size of the attributes' entries and values, as ext4 packs them.
+pub fn packed_bytes(attributes: [Attribute]) -> i128 {
+  attributes.sum(attribute => entry_bytes(attribute) + attribute.value_bytes.round_up(4))
+}
+
+// Whether attributes of that packed size fit neither in an ext4 inode nor in its one block for
+// them.
+pub fn passes_one_block(packed: i128, block_size: BlockSize) -> Bool {
+  packed > attribute_bytes_in_inode
+    and packed > min(block_size, attribute_block_bytes) - attribute_block_header_bytes
 }
 
 // ext4 stores a name's namespace, such as "user.", as a number in the entry.

@@ -17,6 +17,8 @@ pub data Destination {
   has_symlinks: Bool = true,
 }
 
+pub fn Destination.is_fat(self) -> Bool { @file_system?.is_fat else false }
+
 // Returns what a method amounts to here. A disk without holes fills them in, and says nothing.
 pub fn Destination.effect_of(self, method: Method) -> Method {
   claim result.keeps_holes == (method.keeps_holes and @has_holes)

@@ -1,0 +1,88 @@
+import ./file_systems { FileSystem }
+import ./samples { attribute }
+
+fn disk(file_system: FileSystem?) -> Destination {
+  has_symlinks = file_system is not some(:fat32 | :exfat)
+  Destination { file_system, block_size: 4096, free: 0, has_symlinks }
+}
+
+fn named(spelling: [u8], kind: FileKind = :file) -> Name { Name { spelling, kind } }
+
+fn refused(destination: Destination, names: [Name]) -> List<Text> {
+  Listing { folder: [], names }.refusals(destination)
+    .map(refusal => "{refusal.path.utf8_lossy()}: {refusal.reason.text}")
+}
+
+test "a FAT refuses just the characters that it should, wherever they are" {
+  fat = disk(each(FileSystem.fat32, :exfat))
+  for code in 1..128 {
+    char = "{Char(u8(code))}"
+    is_bad = code < 0x20 or `"*:<>?\|`.contains(char)
+    expect refused(fat, [named("{char}a"), named("a{char}b")]).size == 2 * Int(is_bad)
+    expect refused(fat, [named("a{char}")]).size == Int(is_bad or char is "." | " ")
+  }
+}
+
+test "a FAT refuses a name that isn't UTF-8, but not one that looks like its escape" {
+  spelling = each<List<u8>>([0xff], [0xc3], [0xc0, 0x80], [0xed, 0xa0, 0x80])
+  escaped = system.decode_file_name(spelling)
+  expect refused(disk(:exfat), [named(spelling), named(escaped)])
+    == ["{spelling.utf8_lossy()}: bad name"]
+}
+
+test "names clash if they're the same in one-character upper case" {
+  (a, b, clashes) = each(
+    ("IMG_1.JPG", "img_1.jpg", true),
+    ("é", "É", true),
+    ("σ", "ς", true),
+    ("ı", "i", true),
+    ("ᾀ", "ᾈ", true),
+    ("ß", "SS", false),
+    ("ß", "ẞ", false),
+    ("k", "\u{212a}", false),  // the Kelvin sign, whose lower case is k
+    ("é", "e\u{301}", false),
+  )
+
+  expect refused(disk(:fat32), [named(a), named("other"), named(b)])
+    == if clashes { ["{a}: case clash", "{b}: case clash"] } else { [] }
+}
+
+test "a name gets its first reason, and still makes another clash" {
+  special = each(FileKind.pipe, :socket, :char_device, :block_device)
+  names = [
+    named("a?", :link),
+    named("A?", special),
+    named("b?"),
+    named("B?"),
+    named("c", :link),
+    named("C", :folder),
+  ]
+  expect refused(disk(:fat32), names) == [
+    "a?: symbolic link", "A?: special file", "b?: bad name", "B?: bad name", "c: symbolic link",
+    "C: case clash",
+  ]
+
+  other = disk(each<FileSystem?>(:ext4, :xfs, :btrfs, :tmpfs, none))
+  expect refused(other, names) == []
+  expect refused(Destination { ..other, has_symlinks: false }, names)
+    == ["a?: symbolic link", "c: symbolic link"]
+}
+
+test "only ext4 refuses attributes, once they pass one block or 4 KiB" {
+  (block_size, largest) = each((64, 68), (1024, 968), (4096, 4040), (65536, 4040))
+  file_system = each(FileSystem.all)
+  names = [largest, largest + 1].map(size => Name {
+    ..named("{size}"),
+    attribute_bytes: overhead.packed_bytes([attribute("user.a", size)]),
+  })
+
+  expect refused(Destination { ..disk(file_system), block_size }, names)
+    == if file_system == :ext4 { ["{largest + 1}: large attributes"] } else { [] }
+}
+
+test "the source is judged by what it is" {
+  expect refused(disk(:fat32), [named("", :folder)]) == []
+  expect refused(disk(:fat32), [named("", :pipe)]) == [".: special file"]
+  expect refused(disk(:ext4), [Name { ..named(""), attribute_bytes: 5000 }])
+    == [".: large attributes"]
+}
