@@ -1,5 +1,6 @@
 // All that's learned from one walk: a plan for each method, and what the source holds.
 import ./copying { Item, Method }
+import ./names { Listing, Refusal }
 import ./overhead
 import ./plans { Answer, Destination, FileCount, Plan, Verdict, bytes_to_copy }
 import ./ranking { Entry, Ranking }
@@ -9,8 +10,9 @@ pub type Forecast {
   pub readonly destination: Destination,
   pub readonly plans: List<Plan>,
   pub readonly hungriest_method: Method,
-  pub readonly swollen: Ranking<Item>,    // by growth under `hungriest_method`
-  pub readonly oversized: Ranking<Item>,  // by size
+  pub readonly swollen: Ranking<Item>,     // by growth under `hungriest_method`
+  pub readonly oversized: Ranking<Item>,   // by size
+  pub readonly refused: Ranking<Refusal>,  // They all score 0, and so go by path.
   pub readonly folders: Int = 0,
   pub readonly files: Int = 0,  // all but the folders, with each hard link counted
   pub readonly on_disk: i128 = 0,
@@ -61,6 +63,7 @@ pub fn Forecast.new(destination: Destination, chosen: Method?, top: FileCount) -
     hungriest_method: destination.effect_of(chosen else :plain),
     swollen: Ranking(top),
     oversized: Ranking(top),
+    refused: Ranking(top),
   }
 }
 
@@ -85,6 +88,10 @@ pub fn Forecast.add(edit self, item: Item) {
   }
 }
 
+pub fn Forecast.add_listing(edit self, listing: Listing) {
+  for refusal in listing.refusals(@destination) { @refused.offer(0, refusal) }
+}
+
 pub fn Forecast.add_unmapped(edit self) {
   claim identical(self, Forecast { ..old self, unmapped: old @unmapped + 1 })
 
@@ -100,10 +107,11 @@ pub fn Forecast.add_unreadable(edit self) {
 
 pub fn Forecast.verdict(self, plan: Plan) -> Verdict {
   // An unreadable name takes away a yes, and changes nothing else.
-  claim (result.answer == :yes) == (@unreadable == 0 and plan.verdict(true).answer == :yes)
-  claim (result.answer == :no) == (plan.verdict(true).answer == :no)
+  claim (result.answer == :yes)
+    == (@unreadable == 0 and plan.verdict(true, @refused.offered == 0).answer == :yes)
+  claim (result.answer == :no) == (plan.verdict(true, @refused.offered == 0).answer == :no)
 
-  plan.verdict(@unreadable == 0)
+  plan.verdict(@unreadable == 0, @refused.offered == 0)
 }
 
 // Returns the best answer that any of the methods gets.

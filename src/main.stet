@@ -7,6 +7,7 @@ import ./copying { Method }
 import ./file_systems { FileSystem }
 import ./forecast { Forecast }
 import ./holes
+import ./names
 import ./plans { Answer, Destination, FileCount }
 import ./report
 import ./sizes { WrittenBlockSize, WrittenSize }
@@ -94,6 +95,7 @@ fn record(edit forecast: Forecast, finding: survey.Finding) {
 
   match finding {
     :item(item) => forecast.add(item)
+    :listing(listing) => forecast.add_listing(listing)
     :unmapped(path, problem) => {
       Log.line("willitfit: {path}: can't map its holes: {system.unquoted_line(problem)}")
       forecast.add_unmapped()
@@ -133,7 +135,8 @@ fn make_forecast(options: Options) -> Forecast {
   claim if succeeds and attributes.Attributes.list failed _ { result.unreadable > 0 }
 
   var forecast = Forecast(options.destination(), options.method, options.top)
-  survey.walk(options.source.path(), finding => record(edit forecast, finding))
+  wants_names = names.may_refuse_any(forecast.destination)
+  survey.walk(options.source.path(), wants_names, finding => record(edit forecast, finding))
   forecast
 }
 

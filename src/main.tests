@@ -217,3 +217,27 @@ test "the lower size limit applies, and ext4's is in blocks" with scenarios {
     expect ran.exit_code == code and ran.stdout.contains("files up to {limit}")
   })
 }
+
+test "what can't be stored is listed in byte order of path, before the swelling" with scenarios {
+  files: List<(Str, [u8])> = [("top/a/b?", "x"), ("top/a.", "x"), ("top/A", "x"), ("top/z:", "x")]
+  scenarios.run(main, autostart: false, files: files, () => {
+    ran = run_command("top --fs exfat --free 1G --top 4")
+    expect ran.exit_code == 1 and ran.stdout.count("no: some of it can't be stored\n") == 4
+    expect ran.stdout.contains("""
+      Can't be stored: the first 4 of 5 names
+      Why         Name
+      case clash  A
+      case clash  a
+      bad name    a.
+      bad name    a/b?
+
+      Swelling
+      """)
+
+    expect run_command("top --fs fat32 --free 1G --top 0").stdout
+      .contains("\nCan't be stored: 5 names\n\n")
+    expect run_command("top/a --fs fat32 --free 1G").stdout.contains("stored: 1 name\n")
+    expect run_command("top/z: --fs fat32 --free 1G").exit_code == 0
+    expect run_command("top --fs ext4 --free 1G").exit_code == 0
+  })
+}

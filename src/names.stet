@@ -12,7 +12,8 @@ pub data Name {
   attribute_bytes: i128 = 0,  // as ext4 packs them
 }
 
-// All the names in one folder. `folder` is its path from the source, which is empty for the source.
+// All the names in one folder. `folder` is its path from the source. For the source that's empty,
+// and the source itself is among the names.
 pub data Listing { folder: List<u8>, names: List<Name> }
 
 pub table Reason   | text: Str {
@@ -27,6 +28,11 @@ pub data Refusal { path: List<u8>, reason: Reason }
 
 pub Refusal is Listed {
   fn path_bytes(self) -> [u8] { @path }
+}
+
+// If this is false, there's no need to gather names.
+pub fn may_refuse_any(destination: Destination) -> Bool {
+  not destination.has_symlinks or destination.is_fat() or destination.file_system == :ext4
 }
 
 // Returns a refusal for each name that can't be stored.

@@ -54,6 +54,7 @@ pub table Verdict  | answer: Answer {
   partly_unseen    | :unsure
   no_room          | :no
   too_many_files   | :no
+  names_refused    | :no
   symlinks_refused | :no
   links_refused    | :no
   file_too_large   | :no
@@ -122,7 +123,8 @@ pub fn Plan.least_need(self) -> i128 { @data + @low_overhead }
 pub fn Plan.most_need(self) -> i128 { @data + @high_overhead }
 
 // `saw_everything` is false if part of the tree couldn't be read, and so wasn't added.
-pub fn Plan.verdict(self, saw_everything: Bool) -> Verdict {
+// `stores_every_name` is false if the destination can't store one of the tree's names.
+pub fn Plan.verdict(self, saw_everything: Bool, stores_every_name: Bool) -> Verdict {
   spec breaks_size_limit = any item in @items {
     item.kind is :file(map) and @destination.max_file_size is some(limit) and map.size > limit
   }
@@ -134,12 +136,15 @@ pub fn Plan.verdict(self, saw_everything: Bool) -> Verdict {
   spec breaks_a_limit = breaks_size_limit
     or lacks_links
     or lacks_symlinks
+    or not stores_every_name
     or (@destination.max_files is some(most) and @files > most)
 
   // A file above the size limit fails the plan, whatever the total.
   claim (result == :file_too_large) == breaks_size_limit
   claim (result == :symlinks_refused)
     == (lacks_symlinks and not breaks_size_limit and not lacks_links)
+  claim (result == :names_refused)
+    == not (stores_every_name or breaks_size_limit or lacks_links or lacks_symlinks)
   claim (result.answer == :no) == (breaks_a_limit or @data + @low_overhead > @destination.free)
   claim (result.answer == :yes)
     == (saw_everything and not breaks_a_limit and @data + @high_overhead <= @destination.free)
@@ -147,6 +152,7 @@ pub fn Plan.verdict(self, saw_everything: Bool) -> Verdict {
   if @has_oversized_file { return :file_too_large }
   if @has_refused_link { return :links_refused }
   if @has_refused_symlink { return :symlinks_refused }
+  if not stores_every_name { return :names_refused }
   if @destination.max_files is some(max_files) and @files > max_files { return :too_many_files }
   if @least_need() > @destination.free { return :no_room }
   if not saw_everything { return :partly_unseen }

@@ -1,7 +1,9 @@
 // Writes a forecast for a person to read.
+import system
 import unicode
 import ./copying { Item }
 import ./forecast { Forecast }
+import ./names { Refusal }
 import ./plans { Destination, Plan, Verdict }
 import ./ranking { Ranking }
 import ./sizes { Style }
@@ -10,6 +12,7 @@ import ./swelling
 pub fn render(forecast: Forecast, style: Style) -> Text {
   var sections: List<Text> = [summary(forecast, style), method_table(forecast, style)]
   if forecast.oversized.offered > 0 { sections.push(oversized_list(forecast.oversized, style)) }
+  if forecast.refused.offered > 0 { sections.push(refused_list(forecast.refused)) }
   if forecast.swollen.offered > 0 { sections.push(swollen_list(forecast, style)) }
   sections.join("\n")
 }
@@ -70,6 +73,7 @@ fn explain(plan: Plan, verdict: Verdict, style: Style) -> Text {
     :partly_unseen => "part of the tree is unreadable"
     :no_room => "{style.show(plan.least_need() - free)} short"
     :too_many_files => "it makes too many files ({plan.files})"
+    :names_refused => "some of it can't be stored"
     :links_refused => "it needs hard links"
     :symlinks_refused => "it needs symbolic links"
     :file_too_large => "a file is too large"
@@ -81,7 +85,16 @@ fn explain(plan: Plan, verdict: Verdict, style: Style) -> Text {
 fn oversized_list(oversized: Ranking<Item>, style: Style) -> Text {
   var rows: List<List<Text>> = [["Size", "File"]]
   for entry in oversized.best() { rows.push([style.show(entry.score), entry.item.path]) }
-  file_list("Above the size limit", oversized.offered, rows, [:right])
+  titled_list("Above the size limit", :files, oversized.offered, rows, [:right])
+}
+
+fn refused_list(refused: Ranking<Refusal>) -> Text {
+  var rows: List<List<Text>> = [["Why", "Name"]]
+  for entry in refused.best() {
+    rows.push([entry.item.reason.text, system.decode_file_name(entry.item.path)])
+  }
+
+  titled_list("Can't be stored", :names, refused.offered, rows, [])
 }
 
 fn swollen_list(forecast: Forecast, style: Style) -> Text {
@@ -98,18 +111,26 @@ fn swollen_list(forecast: Forecast, style: Style) -> Text {
     ])
   }
 
-  file_list("Swelling under {method.name}", forecast.swollen.offered, rows, [
-    :right,
-    :right,
-    :right,
-  ])
+  title = "Swelling under {method.name}"
+  titled_list(title, :files, forecast.swollen.offered, rows, [:right, :right, :right])
+}
+
+table Counted | singular: Str | chosen: Str {
+  files       | "file"        | "top"
+  names       | "name"        | "first"
 }
 
 // The first row is the heading. format_table makes control characters in a name safe to show.
-fn file_list(title: Str, total: Int, rows: [List<Text>], alignments: [unicode.Align]) -> Text {
+fn titled_list(
+  title: Str,
+  counted: Counted,
+  total: Int,
+  rows: [List<Text>],
+  alignments: [unicode.Align],
+) -> Text {
   shown = rows.size - 1
-  count = total.with_noun("file", "files")
+  count = total.with_noun(counted.singular, counted.name)
   if shown == 0 { return "{title}: {count}\n" }
-  scope: Text = if shown < total { "the top {shown} of {count}" } else { count }
+  scope: Text = if shown < total { "the {counted.chosen} {shown} of {count}" } else { count }
   "{title}: {scope}\n" + unicode.format_table(rows, alignments)
 }

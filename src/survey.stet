@@ -7,9 +7,12 @@ import unix { FileInfo, Metadata }
 import ./attributes { Attribute, Attributes }
 import ./copying { Item, Kind }
 import ./holes
+import ./names { Listing, Name }
+import ./overhead
 
 pub type Finding =
   | item(Item)
+  | listing(Listing)
   | unmapped(path: Text, problem: Text)  // The file is also reported as an item, without holes.
   | attributes_unreadable(path: Text, problem: Text)  // It's also an item, without attributes.
   | unreadable(io.Error)
@@ -23,20 +26,56 @@ const usual_block_bytes = 4096
 // An item with several hard links waits here until the walk has met all of its names.
 type Linked = Map<(Int, Int), Item>  // by device and inode
 
-// Fails only if `source` itself can't be read. It may be a link, but no link below it is followed.
-pub fn walk(source: Path, report: fn(Finding)) {
-  top = file_details.metadata(source, true) else fail io.error(source, :missing)
-  report(:item(describe(source, "", top, report)))
-  if top.kind != :folder { return }
+// Names wait here until the walk leaves their folder, since a later one may clash with them.
+type OpenFolders { wants_names: Bool, names_by_path: Map<List<u8>, List<Name>> = Map() }
 
+fn OpenFolders.add(edit self, below: [u8], metadata: Metadata, item: Item) {
+  if not @wants_names { return }
+
+  (folder, spelling) = match below.cut_last('/') {
+    (above, some(last)) => (above, last)
+    (_, none) => (below[..0], below)
+  }
+
+  attribute_bytes = overhead.packed_bytes(item.attributes)
+  @names_by_path.get_or_insert(folder, [])
+    .push(Name { spelling, kind: metadata.kind, attribute_bytes })
+}
+
+fn OpenFolders.close(edit self, folder: [u8], report: fn(Finding)) {
+  names = @names_by_path.swap_remove(folder) else return
+  report(:listing(Listing { folder, names }))
+}
+
+// The walk never leaves the source, nor a folder that it loses track of.
+fn OpenFolders.close_all(edit self, report: fn(Finding)) {
+  for folder in @names_by_path.keys() { @close(folder, report) }
+}
+
+// Fails only if `source` itself can't be read. It may be a link, but no link below it is followed.
+// With `wants_names`, each name that could be examined is also reported in a listing.
+pub fn walk(source: Path, wants_names: Bool, report: fn(Finding)) {
+  top = file_details.metadata(source, true) else fail io.error(source, :missing)
+  var open = OpenFolders { wants_names }
+  item = describe(source, "", top, report)
+  open.add("", top, item)
+  report(:item(item))
+  if top.kind == :folder { walk_below(source, edit open, report) }
+  open.close_all(report)
+}
+
+fn walk_below(source: Path, edit open: OpenFolders, report: fn(Finding)) {
   folder = io.Folder.open_to_read(source)
   before_listing = file_details.metadata_of(folder)
   var linked = Linked()
   file_trees.walk_in(folder, entry => {
     match entry.event {
-      :found(_) => visit(source, entry, edit linked, report)
+      :found(_) => visit(source, entry, edit linked, edit open, report)
       :failed(e) => report(:unreadable(file_trees.error_at(entry, e)))
-      :leaving(found) => leave(entry, found, report)
+      :leaving(found) => {
+        open.close(entry.relative_path, report)
+        leave(entry, found, report)
+      }
     }
 
     :enter
@@ -72,7 +111,13 @@ spec fn names_met(linked: Linked, seen: Metadata) -> Int {
   linked.get((seen.device, seen.inode))?.names else 0
 }
 
-fn visit(source: Path, entry: file_trees.WalkEntry, edit linked: Linked, report: fn(Finding)) {
+fn visit(
+  source: Path,
+  entry: file_trees.WalkEntry,
+  edit linked: Linked,
+  edit open: OpenFolders,
+  report: fn(Finding),
+) {
   // A name is only taken for a hard link to an earlier file if it has the same device and inode.
   claim every key: (Int, Int) {
     linked.get(key) == (old linked).get(key) or any file_trees.metadata_of(_) returned found {
@@ -91,13 +136,15 @@ fn visit(source: Path, entry: file_trees.WalkEntry, edit linked: Linked, report:
   metadata = found else return  // It's gone, and its folder will be reported as changed.
 
   identity = (metadata.device, metadata.inode)
-  if metadata.kind == :folder or metadata.links <= 1 {
-    report(:item(describe(source, entry.relative_path, metadata, report)))
-  } else if edit linked.get(identity) is some(item) {
+  has_links = metadata.kind != :folder and metadata.links > 1
+  if has_links and edit linked.get(identity) is some(item) {
     item.names += 1
     item.name_bytes += entry.name.size
+    open.add(entry.relative_path, metadata, item)
   } else {
-    linked[identity] = describe(source, entry.relative_path, metadata, report)
+    item = describe(source, entry.relative_path, metadata, report)
+    open.add(entry.relative_path, metadata, item)
+    if has_links { linked[identity] = item } else { report(:item(item)) }
   }
 }
 

@@ -8,10 +8,11 @@ with Fs, Disk, FileInfo, FileControl = FakeDisk.new(), Attributes = FakeAttribut
 // Returns one line for each finding.
 fn findings(source: Path) -> List<Text> {
   var lines = List<Text>()
-  walk(source, finding => lines.push(match finding {
+  walk(source, false, finding => lines.push(match finding {
     :item(item) => "{item.path}: {kind_text(item.kind)} x{item.names}, {item.name_bytes}"
     :unmapped(path, problem) | :attributes_unreadable(path, problem) => "{path}: {problem}"
     :unreadable(e) => "{e}"
+    :listing(_) => panic("no names are wanted")
   }))
 
   lines
@@ -80,7 +81,7 @@ test "each kind of thing has its own attributes, or is reported and still counte
   below = each("", "link", "pipe", "sub", "sub/file")
   path = if below == "" { "." } else { below }
   Attributes.by_path[below] = [attribute("user.a", 300)]
-  walk("top", finding => if finding is :item(item) {
+  walk("top", false, finding => if finding is :item(item) {
     expect item.attributes == if item.path == path { [attribute("user.a", 300)] } else { [] }
   })
 
@@ -124,7 +125,7 @@ test "files on different disks aren't hard links, though they share an inode num
 test "a file that's removed before it's examined is left out, and its folder is reported" {
   for path in ["top/sub/a", "top/sub/b", "top/sub/c"] { Fs.write_file(path, "x") }
   var paths = List<Text>(), unreadable = List<io.Error>()
-  walk("top", finding => match finding {
+  walk("top", false, finding => match finding {
     :item(item) => {
       if item.path == "sub/a" {
         io.remove("top/sub/b") catch _ { panic("it's there") }
@@ -133,6 +134,7 @@ test "a file that's removed before it's examined is left out, and its folder is 
       paths.push(item.path)
     }
     :unreadable(e) => unreadable.push(e)
+    :listing(_) => panic("no names are wanted")
     :unmapped(_, _) => panic("nothing is sparse")
     :attributes_unreadable(_, _) => panic("no attributes are denied")
   })
@@ -145,12 +147,13 @@ test "a file that's removed before it's examined is left out, and its folder is 
 // of the files that it found, and what it said that it couldn't read.
 fn walk_while_moving(when: Str, from: Str, to: Str) -> (Set<Int>, List<Text>) {
   var found = Set<Int>(), unreadable = List<Text>()
-  walk("top", finding => match finding {
+  walk("top", false, finding => match finding {
     :item(item) => {
       if item.kind is :file(map) { found.add(map.size) }
       if item.path == when { move(from, to) }
     }
     :unreadable(e) => unreadable.push("{e}")
+    :listing(_) => panic("no names are wanted")
     :unmapped(_, _) => panic("nothing is sparse")
     :attributes_unreadable(_, _) => panic("no attributes are denied")
   })
@@ -195,7 +198,7 @@ test "whichever call fails, the walk either finds everything or says that it did
   loop {
     Fs.failing_calls = [calls_before]
     var is_partial = false
-    walk("top", finding => if finding is :unreadable(_) { is_partial = true }) catch _ {
+    walk("top", false, finding => if finding is :unreadable(_) { is_partial = true }) catch _ {
       is_partial = true
     }
 
@@ -208,4 +211,25 @@ test "whichever call fails, the walk either finds everything or says that it did
 
   // Each name takes at least one call.
   expect noticed >= everything.size
+}
+
+test "each name is in its own folder's listing, with its file's attributes" {
+  for path in ["top/a", "top/sub/deep/b", "top/sub/z"] { Fs.write_file(path, "x") }
+  file_details.make_hard_link("top/a", "top/sub/again")
+  file_details.make_pipe("top/tube", 0o600)
+  Attributes.by_path["a"] = [attribute("user.a", 300)]
+
+  var lines = List<Text>()
+  walk("top", true, finding => if finding is :listing(listing) {
+    shown = listing.names.map(
+      name => "{name.spelling.utf8_lossy()} {name.kind.name} {name.attribute_bytes}"
+    )
+    lines.push("{listing.folder.utf8_lossy()}/: {shown.join(", ")}")
+  })
+
+  expect lines == [
+    "sub/deep/: b file 0",
+    "sub/: again file 320, deep folder 0, z file 0",
+    "/:  folder 0, a file 320, sub folder 0, tube pipe 0",
+  ]
 }
