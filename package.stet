@@ -8,3 +8,4 @@ limits src/main.stet
 // a virtual machine's disks, or read their attributes. Nor can it open anything in /dev/shm.
 foreign src/holes trusted
 foreign src/attributes trusted
+foreign src/disks trusted

@@ -12,6 +12,18 @@ pub table FileSystem | usual_block_size: BlockSize | is_fat: Bool | inodes_take_
   exfat              | 131072                      | true         | false
 }
 
+pub fn FileSystem.of_mount_type(mount_type: Str) -> FileSystem? {
+  match mount_type {
+    "ext4" => :ext4
+    "xfs" => :xfs
+    "btrfs" => :btrfs
+    "tmpfs" => :tmpfs
+    "vfat" => :fat32
+    "exfat" => :exfat
+    else => none
+  }
+}
+
 const most_in_32_bits: i128 = 4_294_967_295
 
 pub fn FileSystem.max_file_size(self, block_size: BlockSize) -> i128? {

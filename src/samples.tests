@@ -3,6 +3,7 @@ import glue
 import ./attributes { Attribute, Attributes }
 import ./blocks { ByteCount, DataMap, Region }
 import ./copying { Item, Kind, NameCount }
+import ./disks { Disks, Figures }
 
 // A file that takes exactly the space of its data at the source.
 pub fn sparse_file(path: Str, size: ByteCount, spans: [(Int, Int)], names: NameCount = 1) -> Item {
@@ -45,3 +46,36 @@ pub FakeAttributes is Attributes {
     @by_path.get(path) else []
   }
 }
+
+// Nor can disks.c.
+pub shared type FakeDisks { pub by_folder: Map<Text, Figures> = Map() }
+
+pub FakeDisks is Disks {
+  fn figures(self, folder: [u8]) -> Figures fails glue.LibraryError {
+    @by_folder.get(folder.utf8_lossy())
+      else fail glue.LibraryError { message: "No such file or directory" }
+  }
+}
+
+pub const figures_of_stick = Figures {
+  block_size: 16384,
+  available_blocks: 1000,
+  inodes: 0,
+  free_inodes: 0,
+  is_read_only: false,
+  mount: 1,
+}
+
+pub const mounts = """
+  10 99 8:1 / / rw,relatime shared:1 master:2 - ext4 /dev/sda1 rw
+  1 10 8:17 / /media/my\\040-\\040ext4 rw - vfat /dev/sdb1 rw
+  2 1 8:33 / /media/my\\040-\\040ext4 rw - exfat /dev/sdc1 rw
+  3 10 8:49 / /srv rw - xfs /dev/sdd1 rw
+  4 10 0:40 /@home /home rw - btrfs /dev/sde1 rw
+  5 10 0:41 / /run rw - tmpfs - rw
+  6 10 8:2 / /boot rw - ext3 /dev/sda2 rw
+  7 10 0:42 / /net rw - nfs4 server:/ rw
+  8 10 0:43 / /image rw - fuse.ext4 ext4 rw
+  9 10 0:44 / /dev rw - devtmpfs tmpfs rw
+
+  """

@@ -1,0 +1,69 @@
+// Asks Linux about the disk that holds a folder. Stet can't give a disk's block size, or say that
+// it's mounted read-only, so disks.c makes the calls.
+import glue
+import io
+import system
+import ./blocks { BlockSize, ByteCount }
+import ./file_systems { FileSystem }
+import ./plans { FileCount }
+
+// What statvfs says, and the mount's id, which Linux gives from 5.8 on.
+pub data Figures {
+  block_size: u64,
+  available_blocks: u64,  // This leaves out those that are kept for root.
+  inodes: u64,
+  free_inodes: u64,
+  is_read_only: Bool,
+  mount: u64?,
+}
+
+pub port Disks {
+  // Follows links, and fails unless they lead to a folder.
+  figures(folder: [u8]) readonly -> Figures fails glue.LibraryError
+}
+
+// Whatever is none isn't known.
+pub data Disk {
+  file_system: FileSystem?,
+  free: ByteCount,
+  block_size: BlockSize?,
+  max_files: FileCount?,
+}
+
+pub data Unusable { folder: Text, problem: Text }
+
+pub fn examine(folder: Path) -> Disk {
+  figures = Disks.figures(system.raw_name_bytes(folder.display())) catch e {
+    fail Unusable { folder: folder.display(), problem: e.message }
+  }
+
+  if figures.is_read_only {
+    fail Unusable { folder: folder.display(), problem: "it's mounted read-only" }
+  }
+
+  Disk {
+    file_system: if figures.mount is some(mount) { mounted_as(mount) } else { none },
+    free: as_room(i128(as_room(figures.available_blocks)) * figures.block_size),
+    block_size: BlockSize.of(figures.block_size),
+    max_files: if figures.inodes > 0 { as_room(figures.free_inodes) } else { none },
+  }
+}
+
+// A network disk with no limit may report more room than an Int holds.
+fn as_room(reported: i128) -> Int { Int(min(reported, Int.max_value())) }
+
+// The number in statfs won't do, since ext2 and ext3 share ext4's, and devtmpfs shares tmpfs's.
+fn mounted_as(mount: u64) -> FileSystem? {
+  mounts = io.read("/proc/self/mountinfo") catch e {
+    Log.line("willitfit: {e}")
+    return none
+  }
+
+  FileSystem.of_mount_type(try mount_type(mounts, mount))
+}
+
+// A line is like "36 35 8:1 / /mnt rw shared:1 - ext4 /dev/sda1 rw". Spaces in paths are escaped.
+fn mount_type(mounts: [u8], mount: u64) -> Str? {
+  line = try mounts.split('\n').first_where(line => line.starts_with("{mount} "))
+  (try line.cut_bytes(" - ").1).cut(' ').0.utf8()
+}
