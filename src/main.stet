@@ -4,6 +4,7 @@ import io
 import system
 import ./attributes
 import ./copying { Method }
+import ./disks { Disk }
 import ./file_systems { FileSystem }
 import ./forecast { Forecast }
 import ./holes
@@ -17,9 +18,10 @@ import ./survey
 // Exits with 0 if a method fits, 1 if none does, 2 if there's no forecast and 3 if it's unsure.
 data Options {
   source: cli.File,
-  fs: FileSystem?,                // the destination's file system
-  free: WrittenSize,              // its free space, such as 500G or 2TB
-  block_size: WrittenBlockSize?,  // its block or cluster size (by default the usual one, or 4096)
+  to: cli.File?,                  // read the destination from the disk that holds this folder
+  fs: FileSystem?,                // its file system
+  free: WrittenSize?,             // its free space, such as 500G or 2TB (required without --to)
+  block_size: WrittenBlockSize?,  // its block or cluster size (4096 without --to or --fs)
   max_file_size: WrittenSize?,    // the largest file that it can hold
   max_files: FileCount?,          // how many more files, folders and links it can hold
   no_holes: Bool,                 // it can't keep holes, like FAT and exFAT
@@ -28,10 +30,13 @@ data Options {
   method: Method?,                // judge only this way of copying
   top: FileCount = 10,            // how many files to name in each list
   bytes: Bool,                    // show sizes as exact numbers of bytes
-} where block_size?.bytes != 0, "--block-size must be at least one byte"
+}
+  where free is not none or to is not none, "--free is needed",
+    block_size?.bytes != 0, "--block-size must be at least one byte"
 
 Options is cli.Cli {
   source as "SOURCE",
+  to as "--to FOLDER",
   fs as "--fs",
   free as "--free SIZE",
   block_size as "--block-size SIZE",
@@ -52,35 +57,46 @@ fn lower_limit(a: i128?, b: i128?) -> i128? {
   if a is some(first) and b is some(second) { min(first, second) } else { a else b }
 }
 
-fn Options.destination(self) -> Destination {
-  claim result.file_system == @fs and result.free == @free.bytes and result.max_files == @max_files
-  claim result.block_size == (@block_size?.bytes else match @fs {
-    some(:fat32) => 32 * 1024
-    some(:exfat) => 128 * 1024
-    else => 4 * 1024
-  })
+// `disk` is what `--to` read.
+fn Options.destination(self, disk: Disk?) -> Destination {
+  // What's typed replaces what was read, and that replaces the default.
+  claim result.file_system == (@fs else disk?.file_system)
+  claim result.has_unknown_file_system == (disk is not none and result.file_system is none)
+  claim result.free == (@free?.bytes else disk?.free)
+  claim result.max_files == (@max_files else disk?.max_files)
+  claim result.block_size
+    == (@block_size?.bytes else disk?.block_size else match result.file_system {
+      some(:fat32) => 32 * 1024
+      some(:exfat) => 128 * 1024
+      else => 4 * 1024
+    })
 
   // An option can add to the file system's own limits, but never lifts one.
   claim every size: Int {
     (result.max_file_size is some(limit) and size > limit)
       == ((@max_file_size is some(typed) and size > typed.bytes)
-        or (@fs is some(:ext4) and size > 4_294_967_295 * result.block_size)
-        or (@fs is some(:fat32) and size > 4_294_967_295))
+        or (result.file_system is some(:ext4) and size > 4_294_967_295 * result.block_size)
+        or (result.file_system is some(:fat32) and size > 4_294_967_295))
   }
 
-  spec has_them = @fs is not some(:fat32 | :exfat)
+  spec has_them = result.file_system is not some(:fat32 | :exfat)
   claim result.has_holes == (has_them and not @no_holes)
   claim result.has_hard_links == (has_them and not @no_hard_links)
   claim result.has_symlinks == (has_them and not @no_symlinks)
 
-  block_size = @block_size?.bytes else @fs?.usual_block_size else default_block_size
-  is_fat = @fs?.is_fat else false
+  file_system = @fs else disk?.file_system
+  block_size = @block_size?.bytes
+    else disk?.block_size
+    else file_system?.usual_block_size
+    else default_block_size
+  is_fat = file_system?.is_fat else false
   Destination {
-    file_system: @fs,
+    file_system,
+    has_unknown_file_system: disk is not none and file_system is none,
     block_size,
-    free: @free.bytes,
-    max_file_size: lower_limit(@max_file_size?.bytes, @fs?.max_file_size(block_size)),
-    max_files: @max_files,
+    free: @free?.bytes else disk?.free else panic("Options has --free or --to"),
+    max_file_size: lower_limit(@max_file_size?.bytes, file_system?.max_file_size(block_size)),
+    max_files: @max_files else disk?.max_files,
     has_holes: not (@no_holes or is_fat),
     has_hard_links: not (@no_hard_links or is_fat),
     has_symlinks: not (@no_symlinks or is_fat),
@@ -113,7 +129,11 @@ fn record(edit forecast: Forecast, finding: survey.Finding) {
 
 fn make_forecast(options: Options) -> Forecast {
   // The forecast is for the disk, the methods and the lists that were asked for.
-  claim if succeeds { result.destination == options.destination() }
+  claim if succeeds and options.to is none { result.destination == options.destination(none) }
+  claim if succeeds and options.to is not none {
+    any disks.examine(_) returned disk { result.destination == options.destination(disk) }
+  }
+
   claim if succeeds {
     result.plans.map(plan => plan.requested)
       == if options.method is some(method) { [method] } else { Method.all }
@@ -134,7 +154,8 @@ fn make_forecast(options: Options) -> Forecast {
   claim if succeeds and file_trees.metadata_of failed _ { result.unreadable > 0 }
   claim if succeeds and attributes.Attributes.list failed _ { result.unreadable > 0 }
 
-  var forecast = Forecast(options.destination(), options.method, options.top)
+  disk: Disk? = if options.to is some(folder) { disks.examine(folder.path()) } else { none }
+  var forecast = Forecast(options.destination(disk), options.method, options.top)
   wants_names = names.may_refuse_any(forecast.destination)
   survey.walk(options.source.path(), wants_names, finding => record(edit forecast, finding))
   forecast
@@ -146,8 +167,8 @@ spec fn promised_code(answer: Answer) -> Int {
 
 fn main() -> u8 {
   // Only the C files could change anything, and the scripts in test/ watch that they don't.
-  claim never uses files except [files.read, holes.Holes, attributes.Attributes]
-  claim never uses programs except [holes.Holes, attributes.Attributes]
+  claim never uses files except [files.read, holes.Holes, attributes.Attributes, disks.Disks]
+  claim never uses programs except [holes.Holes, attributes.Attributes, disks.Disks]
 
   // A good command line always gets a forecast, and it's for those options.
   claim after cli.read<Options>(_) returned asked { make_forecast(asked) called }
@@ -161,7 +182,14 @@ fn main() -> u8 {
   claim if make_forecast failed _ { result == 2 }
 
   options = cli.read<Options>("willitfit") catch e { return cli.report(e) }
-  forecast = make_forecast(options) catch e { return io.report(no_forecast, "willitfit: {e}") }
+  forecast = make_forecast(options) catch e {
+    return match e {
+      io.Error(reason) => io.report(no_forecast, "willitfit: {reason}")
+      disks.Unusable(to) =>
+        io.report(no_forecast, "willitfit: --to {to.folder}: {system.unquoted_line(to.problem)}")
+    }
+  }
+
   text = report.render(forecast, if options.bytes { :exact } else { :rounded })
   io.write_stdout(text) catch e {
     return io.report(no_forecast, "willitfit: output was lost: {e}")

@@ -1,8 +1,8 @@
 // These tests run the real main on a simulated machine.
 import server/scenarios { CommandResult, main_host, run_command }
-import ./samples { FakeAttributes }
+import ./samples { FakeAttributes, FakeDisks, figures_of_stick, mounts }
 
-with attributes.Attributes = FakeAttributes {}
+with attributes.Attributes = FakeAttributes {}, disks.Disks = FakeDisks {}
 
 fn with_tree(scene: fn()) {
   scenarios.run(main, autostart: false, files: [("top/a", "hello"), ("top/sub/b", "hi")], scene)
@@ -100,6 +100,8 @@ test "a bad command line gets no forecast" with scenarios {
   (arguments, message) = each(
     ("nowhere --free 1G", "\"nowhere\": no such file or folder"),
     ("top", "--free is needed"),
+    ("top --to nowhere", "--to nowhere: No such file or directory"),
+    ("top --to nowhere --fs xfs --free 1G --block-size 4K --max-files 9", "--to nowhere"),
     ("top --fs ext4", "--free is needed"),
     ("top --free 1G --fs ntfs", "--fs has to be one of ext4, xfs, btrfs, tmpfs, fat32, exfat"),
     ("top --free lots", "must be a size"),
@@ -239,5 +241,45 @@ test "what can't be stored is listed in byte order of path, before the swelling"
     expect run_command("top/a --fs fat32 --free 1G").stdout.contains("stored: 1 name\n")
     expect run_command("top/z: --fs fat32 --free 1G").exit_code == 0
     expect run_command("top --fs ext4 --free 1G").exit_code == 0
+  })
+}
+
+// The folder "there" is on a disk with those figures.
+fn with_disk(figures: disks.Figures, scene: fn()) {
+  disks.Disks.by_folder["there"] = figures
+  with_tree(() => {
+    scenarios.write_file("/proc/self/mountinfo", mounts)
+    scene()
+  })
+}
+
+test "what's typed replaces what's read, but lifts none of a file system's limits" with scenarios {
+  fat32_limits = "files up to 4294967295, room for 7 files, {fat_lacks}"
+  (arguments, destination) = each(
+    ("", "fat32, 16384000 free, 16384-byte blocks, {fat32_limits}"),
+    ("--free 1GB --block-size 512", "fat32, 1000000000 free, 512-byte blocks, {fat32_limits}"),
+    ("--max-file-size 8G", "fat32, 16384000 free, 16384-byte blocks, {fat32_limits}"),
+    ("--fs xfs --max-files 9", "xfs, 16384000 free, 16384-byte blocks, room for 9 files"),
+  )
+
+  with_disk(disks.Figures { ..figures_of_stick, inodes: 8, free_inodes: 7 }, () => {
+    ran = run_command("top --to there --bytes {arguments}")
+    expect ran.exit_code == 0 and ran.stdout.contains("Destination: {destination}\n")
+  })
+}
+
+test "an unknown file system takes away a yes, and changes nothing else" with scenarios {
+  (arguments, code, verdict) = each(
+    ("", 3, "unsure: the file system is unknown"),
+    ("--free 1G", 3, "unsure: the file system is unknown"),
+    ("--free 33K", 3, "unsure: it depends on the overhead"),
+    ("--free 32K", 1, "no: 29 B short"),
+    ("--fs ext4", 0, "yes: "),
+  )
+
+  with_disk(disks.Figures { ..figures_of_stick, mount: 6 }, () => {
+    ran = run_command("top --to there {arguments}")
+    expect ran.exit_code == code and ran.stdout.count(verdict) == 4
+    expect ran.stdout.contains("Destination: unknown file system, ") == (code != 0)
   })
 }

@@ -8,6 +8,7 @@ pub type FileCount = Int where 0 <= it, "can't be negative"
 
 pub data Destination {
   file_system: FileSystem? = none,
+  has_unknown_file_system: Bool = false,  // It's a real disk, of a kind that may have any limits.
   block_size: BlockSize,
   free: ByteCount,
   max_file_size: i128? = none,   // A limit that's given in blocks can pass 64 bits.
@@ -50,6 +51,7 @@ pub type Answer = yes | unsure | no
 
 pub table Verdict  | answer: Answer {
   fits             | :yes
+  unknown_limits   | :unsure
   tight            | :unsure  // It fits with the low end of the overhead, but not the high end.
   partly_unseen    | :unsure
   no_room          | :no
@@ -147,7 +149,10 @@ pub fn Plan.verdict(self, saw_everything: Bool, stores_every_name: Bool) -> Verd
     == not (stores_every_name or breaks_size_limit or lacks_links or lacks_symlinks)
   claim (result.answer == :no) == (breaks_a_limit or @data + @low_overhead > @destination.free)
   claim (result.answer == :yes)
-    == (saw_everything and not breaks_a_limit and @data + @high_overhead <= @destination.free)
+    == (saw_everything
+      and not @destination.has_unknown_file_system
+      and not breaks_a_limit
+      and @data + @high_overhead <= @destination.free)
 
   if @has_oversized_file { return :file_too_large }
   if @has_refused_link { return :links_refused }
@@ -156,5 +161,6 @@ pub fn Plan.verdict(self, saw_everything: Bool, stores_every_name: Bool) -> Verd
   if @destination.max_files is some(max_files) and @files > max_files { return :too_many_files }
   if @least_need() > @destination.free { return :no_room }
   if not saw_everything { return :partly_unseen }
-  if @most_need() > @destination.free { :tight } else { :fits }
+  if @most_need() > @destination.free { return :tight }
+  if @destination.has_unknown_file_system { :unknown_limits } else { :fits }
 }

@@ -35,6 +35,7 @@ fn summary(forecast: Forecast, style: Style) -> Text {
 fn describe(destination: Destination, style: Style) -> Text {
   var parts = List<Text>()
   if destination.file_system is some(file_system) { parts.push(file_system.name) }
+  if destination.has_unknown_file_system { parts.push("unknown file system") }
   parts.push("{style.show(destination.free)} free")
   parts.push("{destination.block_size}-byte blocks")
   if destination.max_file_size is some(size) { parts.push("files up to {style.show(size)}") }
@@ -69,6 +70,7 @@ fn explain(plan: Plan, verdict: Verdict, style: Style) -> Text {
   free = plan.destination.free
   reason: Text = match verdict {
     :fits => "{style.show(free - plan.most_need())} to spare"
+    :unknown_limits => "the file system is unknown"
     :tight => "it depends on the overhead"
     :partly_unseen => "part of the tree is unreadable"
     :no_room => "{style.show(plan.least_need() - free)} short"

@@ -1,10 +1,11 @@
-// Loaded into the built program by races.py and attributes.py, to step in just before one of the
-// calls that a C file in src/ makes. It names each of those calls in the file "calls".
+// Loaded into the built program by some of the scripts, to step in just before one of the calls
+// that a C file in src/ makes. It names each of those calls in the file "calls".
 //
 // MEDDLE_IN is part of the path of that file's library, and MEDDLE_AT is the number of calls to let
 // by first. Then it does whichever of these is set:
 // MEDDLE_RUN is a shell command to run, MEDDLE_ERRNO makes the call fail, MEDDLE_OFFSET is what an
-// lseek returns, and MEDDLE_DEVICE is the device that a stat reports.
+// lseek returns, MEDDLE_DEVICE is the device that a stat reports, and MEDDLE_READ_ONLY makes a disk
+// look so. What an fstatvfs found goes in the file "figures".
 #define _GNU_SOURCE
 #include <dlfcn.h>
 #include <errno.h>
@@ -15,6 +16,7 @@
 #include <stdlib.h>
 #include <string.h>
 #include <sys/stat.h>
+#include <sys/statvfs.h>
 #include <sys/xattr.h>
 #include <unistd.h>
 
@@ -75,6 +77,21 @@ int fstatat(int folder, const char *name, struct stat *found, int flags) {
   bool chosen = IS_CHOSEN();
   int result = REAL(fstatat)(folder, name, found, flags);
   return chosen ? meddle_with_stat(result, found) : result;
+}
+
+int statx(int folder, const char *name, int flags, unsigned mask, struct statx *found) {
+  return IS_CHOSEN() && must_fail() ? -1 : REAL(statx)(folder, name, flags, mask, found);
+}
+
+int fstatvfs(int fd, struct statvfs *disk) {
+  int result = REAL(fstatvfs)(fd, disk);
+  if (!IS_CHOSEN()) return result;
+
+  FILE *figures = fopen("figures", "w");
+  if (!figures || fprintf(figures, "%lu %lu\n", disk->f_bavail, disk->f_ffree) < 0) abort();
+  if (fclose(figures) != 0) abort();
+  if (getenv("MEDDLE_READ_ONLY")) disk->f_flag |= ST_RDONLY;
+  return must_fail() ? -1 : result;
 }
 
 off_t lseek(int fd, off_t from, int whence) {

@@ -1,5 +1,5 @@
 #!/usr/bin/env python3
-"""Checks that asking changes none of the user's files, on any file system."""
+"""Checks that asking changes none of the user's files, nor the destination, on any file system."""
 import ctypes
 import errno
 import hashlib
@@ -34,7 +34,8 @@ def events_during(work):
 
     work()
     with open(watcher, "rb", buffering=0) as stream:
-        unread = stream.readall() or b""
+        # inotify refuses a read with no room for a whole event, which readall can make.
+        unread = b"".join(iter(lambda: stream.read(1 << 16), None))
 
     events = []
     while unread:
@@ -86,6 +87,8 @@ def ask_in_every_way():
     ask("tree", "--free=0", "--no-holes", "--no-hard-links", "--max-file-size=1", "--max-files=1")
     ask("link", "--free=1P", "--method=archive")
     ask("tree/hollow", "--free=1P")
+    ask("tree", "--to=there")
+    ask("tree", "--to=link", "--fs=fat32")
 
 
 paths = [file.paths[0] for file in make_tree(random.Random(0))] + ["tree/hollow"]
@@ -94,6 +97,7 @@ with open("tree/hollow", "wb") as hollow:
     os.fsync(hollow.fileno())
 os.mkfifo("tree/pipe")
 os.symlink("tree", "link")
+os.mkdir("there")
 
 # Only on ext4 is it known which attributes a file can be given.
 rng = random.Random(0)

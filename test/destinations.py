@@ -1,0 +1,79 @@
+#!/usr/bin/env python3
+"""Reads real disks with --to. It mounts nothing, so meddle.c plays the read-only one."""
+import errno
+import os
+import re
+import subprocess
+
+from trees import build_meddler, run
+
+KNOWN = {name: name for name in ("ext4", "xfs", "btrfs", "tmpfs", "exfat")} | {"vfat": "fat32"}
+UNKNOWN = "unknown file system"
+
+
+def ask(source, folder, **meddling):
+    env = {f"MEDDLE_{name.upper()}": str(value) for name, value in meddling.items()}
+    if meddling:
+        env |= {"LD_PRELOAD": "./meddle.so", "MEDDLE_IN": "/src.disks."}
+    command = [os.environ["PROGRAM"], source, "--to", folder, "--bytes"]
+    return subprocess.run(command, capture_output=True, text=True, timeout=30, env=os.environ | env)
+
+
+def destination(ran):
+    """Returns the file system, block size, free space and free inodes that the report gives."""
+    line = re.search(r"^Destination: (.+), (\d+) free, (\d+)-byte.*", ran.stdout, re.M)
+    assert line and ran.stderr == "", ran
+    room = re.search(r"room for ([\d,]+) file", line[0])
+    return line[1], int(line[3]), int(line[2]), room and int(room[1].replace(",", ""))
+
+
+def check_disk(folder):
+    """Other programs change a real disk's free space at any time, so check_figures has that."""
+    disk = os.statvfs(folder)
+    mounted_as = run("findmnt", "-no", "FSTYPE", "-T", os.path.realpath(folder)).split()[-1]
+    ran = ask("tree", folder)
+    name, block_size, _, room = destination(ran)
+    assert (name, block_size) == (KNOWN.get(mounted_as, UNKNOWN), disk.f_frsize), ran
+    assert (room is None) == (disk.f_files == 0), ran
+    assert name != UNKNOWN or (ran.returncode != 0 and "yes:" not in ran.stdout), ran
+
+
+def check_figures():
+    """The space and inodes are those that the program's own call got, less the part for root."""
+    _, block_size, free, room = destination(ask("tree", ".", at=1))
+    with open("figures") as file:
+        available_blocks, free_inodes = map(int, file.read().split())
+    assert (free, room or 0) == (available_blocks * block_size, free_inodes)
+
+
+def expect_refusal(ran, problem):
+    assert (ran.returncode, ran.stdout) == (2, ""), ran
+    assert ran.stderr.startswith("willitfit: --to ") and ran.stderr.endswith(f": {problem}\n"), ran
+
+
+os.mkdir("tree")
+open("tree/file", "w").close()
+os.mkfifo("pipe")
+os.mkdir(b"odd\xff")
+for name, target in {"link": "/dev", "dangling": "nowhere", "loop": "loop"}.items():
+    os.symlink(target, name)
+build_meddler()
+
+for folder in filter(os.path.isdir, (".", "tree", b"odd\xff", "link", "/dev/shm", "/dev", "/proc")):
+    check_disk(folder)
+check_figures()
+
+for folder, code in {"nowhere": errno.ENOENT, "dangling": errno.ENOENT, "loop": errno.ELOOP,
+                     "tree/file": errno.ENOTDIR, "pipe": errno.ENOTDIR}.items():
+    expect_refusal(ask("tree", folder), os.strerror(code))
+
+# The calls are open, fstatvfs and statx.
+expect_refusal(ask("tree", ".", at=0, errno=errno.EACCES), os.strerror(errno.EACCES))
+expect_refusal(ask("tree", ".", at=1, errno=errno.EIO), os.strerror(errno.EIO))
+expect_refusal(ask("tree", ".", at=1, read_only=1), "it's mounted read-only")
+assert destination(ask("tree", ".", at=2, errno=errno.ENOSYS))[0] == UNKNOWN
+
+# A source that's a link is still followed when it lies in the destination's folder.
+os.mkdir("there")
+os.symlink("../tree", "there/source")
+assert ask("there/source", "there").stdout.startswith("Source:      1 file and 1 folder")
