@@ -1,0 +1,110 @@
+#!/usr/bin/env python3
+"""Checks what can't be stored against a plain model, for random real trees with awkward names."""
+import os
+import random
+import re
+import shutil
+import stat
+import subprocess
+
+from trees import is_on_ext4
+
+PIECES = [*(piece.encode() for piece in [*"aAaAéÉß.- :\\\t", "SS", "ss", "😀"]), b"\x80", b"\xff"]
+REASONS = ["symbolic link", "special file", "bad name", "case clash", "large attributes"]
+
+
+def make_tree(rng):
+    """Returns every path in the tree, starting with its top, whose own name is a bad one."""
+    os.mkdir("tree?")
+    folders, others = [b"tree?"], []
+    for _ in range(rng.choice([2, 10, 80])):
+        path = rng.choice(folders) + b"/" + b"".join(rng.choices(PIECES, k=rng.choice([1, 1, 2])))
+        if os.path.lexists(path):
+            continue
+        kind = rng.choices(["file", "folder", "special", "symlink", "again"], [8, 4, 1, 1, 3])[0]
+        if kind == "folder":
+            os.mkdir(path)
+        elif kind == "special":
+            os.mknod(path, 0o600 | rng.choice([stat.S_IFIFO, stat.S_IFSOCK]))
+        elif kind == "symlink":
+            os.symlink("nowhere", path)
+        elif kind == "again" and others:
+            os.link(rng.choice(others), path, follow_symlinks=False)
+        else:
+            open(path, "w").close()
+        (folders if kind == "folder" else others).append(path)
+
+    # These are on each side of what fits in a block of 1 KiB.
+    for path in folders + list(filter(os.path.isfile, others)):
+        if has_attributes and rng.random() < 0.3:
+            os.setxattr(path, "user.a", b"x" * rng.choice([968, 969]))
+    return folders + others
+
+
+def upper(name):
+    text = name.decode(errors="surrogateescape")
+    return [char.upper() if len(char.upper()) == 1 else char for char in text]
+
+
+def reason(path, is_source, options):
+    mode, is_fat = os.lstat(path).st_mode, options.get("fs") in ("fat32", "exfat")
+    folder, name = os.path.split(path)
+    if stat.S_ISLNK(mode) and (is_fat or options.get("no-symlinks")):
+        return "symbolic link"
+    if is_fat and not stat.S_ISREG(mode) and not stat.S_ISDIR(mode):
+        return "special file"
+    if is_fat and not is_source:
+        if re.search(r'[\ufffd\x00-\x1f"*:<>?\\|]|[. ]\Z', name.decode(errors="replace")):
+            return "bad name"
+        if any(other != name and upper(other) == upper(name) for other in os.listdir(folder)):
+            return "case clash"
+    if has_attributes and (options.get("fs"), options["block-size"]) == ("ext4", 1024):
+        if "user.a" in os.listxattr(path, follow_symlinks=False):
+            return "large attributes" if len(os.getxattr(path, "user.a")) > 968 else None
+    return None
+
+
+def shown(path):
+    """As in the other lists, U+FFFD stands for a control character or a byte that isn't UTF-8."""
+    return path.decode(errors="replace").replace("\t", "\ufffd")
+
+
+def check(source, paths, options):
+    """Returns the reasons that came up."""
+    flags = [f"--{name}" if it is True else f"--{name}={it}" for name, it in options.items()]
+    command = [os.environ["PROGRAM"], source, "--free=1P", "--method=plain", *flags]
+    ran = subprocess.run(command, capture_output=True, text=True, timeout=30)
+
+    judged = [(os.path.relpath(it, source), reason(it, it == source, options)) for it in paths]
+    refused = sorted((path, why) for path, why in judged if why)
+    reasons = {why for _, why in refused}
+    verdict = "no: some of it can't be stored" if refused else "yes: "
+    if "symbolic link" in reasons:
+        verdict = "no: it needs symbolic links"
+    assert (ran.returncode, ran.stderr) == (int(bool(refused)), "") and verdict in ran.stdout, ran
+
+    pattern = r"^Can't be stored: (?:the first \d+ of )?(\d+) names?\n((?:.+\n)*)"
+    section = re.search(pattern, ran.stdout, re.M)
+    assert (int(section[1]) if section else 0) == len(refused), (refused, ran)
+    first = refused[: options["top"]]
+    width = max((len(why) for _, why in first), default=0)
+    rows = [f"{why:{width}}  {shown(path)}" for path, why in first]
+    assert (section[2].splitlines()[1:] if section else []) == rows, (rows, ran)
+    return reasons
+
+
+seen, has_attributes = set(), is_on_ext4()
+for seed in range(40):
+    print("seed", seed)
+    rng = random.Random(seed)
+    paths = make_tree(rng)
+    for fs in ("ext4", "xfs", "btrfs", "tmpfs", "fat32", "exfat", None):
+        options = {"block-size": rng.choice([1024, 4096]), "top": rng.choice([0, 3, 100, 100])}
+        options |= {"fs": fs} if fs else {}
+        options |= {"no-symlinks": True} if rng.random() < 0.3 else {}
+        for source in (paths[0], rng.choice([path for path in paths if not os.path.islink(path)])):
+            below = [path for path in paths if (path + b"/").startswith(source + b"/")]
+            seen |= check(source, below, options)
+    shutil.rmtree("tree?")
+
+assert seen == set(REASONS if has_attributes else REASONS[:-1]), seen
