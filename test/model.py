@@ -95,6 +95,8 @@ def check_list(out, title, scored, top):
 def check(files, options):
     """Returns each method's least and most need, and the exit code."""
     flags = [f"--{name}" if it is True else f"--{name}={it}" for name, it in options.items()]
+    if options.get("fs") in ("fat32", "exfat"):
+        options = {**options, "no-holes": True, "no-hard-links": True, "no-symlinks": True}
     command = [os.environ["PROGRAM"], "tree", "--bytes", *flags]
     ran = subprocess.run(command, capture_output=True, text=True)
     rows = re.findall(r"^(\w+) .* (\d+) +(\d+) to (\d+) +(\w+): (.+)", ran.stdout, re.M)
@@ -118,9 +120,9 @@ def check(files, options):
     return needs, ran.returncode
 
 
-def draw_options(rng, files):
+def draw_options(rng, files, **disk):
     """Draws each limit at the edge where an answer changes."""
-    disk = {"block-size": rng.choice(BLOCK_SIZES)}
+    disk["block-size"] = rng.choice(BLOCK_SIZES)
     if rng.random() < 0.3:
         disk["no-holes"] = True
 
@@ -155,6 +157,9 @@ for seed in range(4):
         assert check(files, {"block-size": PAGE, "free": 1 << 50, "no-symlinks": True})[1] == 1
         os.remove(link)
     assert check(files, {"block-size": PAGE, "free": 1 << 50, "no-symlinks": True})[1] == 0
+
+    for fs in ("ext4", "xfs", "btrfs", "tmpfs", "fat32", "exfat"):
+        check(files, draw_options(rng, files, fs=fs))
     shutil.rmtree("tree")
 
 assert exit_codes == set(EXIT_CODES.values()), exit_codes

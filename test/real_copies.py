@@ -17,11 +17,16 @@ CP_OPTIONS = {
 }
 
 
-def forecast(block_size):
+def ask(block_size, *options):
+    command = [os.environ["PROGRAM"], "tree", "--free=1P", "--bytes", f"--block-size={block_size}"]
+    return subprocess.run([*command, *options], capture_output=True, text=True)
+
+
+def forecast(block_size, *options):
     """Returns each method's data, low overhead and high overhead."""
-    out = run(os.environ["PROGRAM"], "tree", "--free=1P", "--bytes", f"--block-size={block_size}")
-    rows = re.findall(r"^(\w+) .* (\d+) +(\d+) to (\d+) +yes", out, re.M)
-    assert len(rows) == 4, out
+    ran = ask(block_size, *options)
+    rows = re.findall(r"^(\w+) .* (\d+) +(\d+) to (\d+) +yes", ran.stdout, re.M)
+    assert ran.returncode == 0 and len(rows) == 4, ran
     return {name: tuple(map(int, numbers)) for name, *numbers in rows}
 
 
@@ -31,9 +36,12 @@ def expect_in_range(what, used, row):
 
 
 def check_cp(*options):
+    on_ext4 = forecast(PAGE, "--fs=ext4")
     for method, row in forecast(PAGE).items():
         run("cp", "--reflink=never", *CP_OPTIONS[method], *options, "tree", "copy")
-        expect_in_range(f"cp for {method}", int(run("du", "-sB1", "copy").split()[0]), row)
+        used = int(run("du", "-sB1", "copy").split()[0])
+        expect_in_range(f"cp for {method}", used, row)
+        expect_in_range(f"cp for {method}, with --fs,", used, on_ext4[method])
         run("rm", "-r", "copy")
 
 
@@ -51,6 +59,9 @@ def check_images(*options, block_sizes=(1024, 4096, 65536)):
         empty = free_in_image(block_size, *options)
         used = empty - free_in_image(block_size, *options, "-d", "tree")
         expect_in_range(f"ext4 with blocks of {block_size}", used, forecast(block_size)["archive"])
+        if "ea_inode" not in options:
+            row = forecast(block_size, "--fs=ext4")["archive"]
+            expect_in_range(f"ext4 with blocks of {block_size}, with --fs,", used, row)
 
 
 def write(path, size):
@@ -131,6 +142,24 @@ def check_attributes():
             check(kind, draw_attributes(rng, kind))
 
 
+def check_largest_attributes():
+    """--fs ext4 refuses just the attributes that an ext4 without ea_inode does."""
+    os.mkdir("tree")
+    for sizes in ([968], [969], [4000], [400, 548], [400, 549]):
+        write("tree/file", 1)
+        set_attributes("tree/file", {f"user.{at}": b"x" * size for at, size in enumerate(sizes)})
+        empty = free_in_image(1024, "-O", "^ea_inode")
+        try:
+            used = empty - free_in_image(1024, "-O", "^ea_inode", "-d", "tree")
+        except subprocess.CalledProcessError as e:
+            assert "space to store extended attribute" in e.stderr, e.stderr
+            assert "large attributes  file\n" in ask(1024, "--fs=ext4").stdout, sizes
+        else:
+            expect_in_range(f"attributes of {sizes}", used, forecast(1024, "--fs=ext4")["archive"])
+        os.remove("tree/file")
+    os.rmdir("tree")
+
+
 def check_reserved():
     """Linux calls reserved space data once it has been read, and then a copy may write it out."""
     os.mkdir("tree")
@@ -167,4 +196,5 @@ for seed in range(4):
 
 check_each_kind()
 check_attributes()
+check_largest_attributes()
 check_reserved()

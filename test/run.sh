@@ -40,6 +40,14 @@ for target in a nowhere; do
   [ "$(grep -c 'no: it needs symbolic links$' out)" = 4 ] || { cat out; exit 1; }
 done
 
+# Nor a file of 4 GiB.
+truncate -s 4294967295 film
+expect_exit 0 "$PROGRAM" film --fs fat32 --free 64GB
+truncate -s +1 film
+expect_exit 1 "$PROGRAM" film --fs fat32 --free 64GB --max-file-size 8G
+expect_text out 'no: a file is too large'
+expect_exit 0 "$PROGRAM" film --fs exfat --free 64GB
+
 expect_exit 2 "$PROGRAM" missing --free 1G
 expect_text err 'no such file or folder'
 
