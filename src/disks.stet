@@ -33,6 +33,14 @@ pub data Disk {
 pub data Unusable { folder: Text, problem: Text }
 
 pub fn examine(folder: Path) -> Disk {
+  claim before Disks.figures(asked) { asked == system.raw_name_bytes(folder.display()) }
+  claim succeeds == any Disks.figures(_) returned found { not found.is_read_only }
+  claim if succeeds {
+    every Disks.figures(_) returned found {
+      result.free == min(found.available_blocks * found.block_size, Int.max_value())
+    }
+  }
+
   figures = Disks.figures(system.raw_name_bytes(folder.display())) catch e {
     fail Unusable { folder: folder.display(), problem: e.message }
   }

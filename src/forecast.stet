@@ -19,6 +19,7 @@ pub type Forecast {
   pub readonly unmapped: Size = 0,
   pub readonly unreadable: Size = 0,
   pub readonly items: ProofOnly<List<Item>> = proof_only([]),
+  pub readonly listings: ProofOnly<List<Listing>> = proof_only([]),
 }
   claim @files == @items.sum(item => if item.kind is :folder { 0 } else { item.names })
   claim @folders == @items.count(item => item.kind is :folder)
@@ -31,6 +32,12 @@ pub type Forecast {
   claim @swollen.offers
     == @items.flat_map(item => if_swollen(item, @hungriest_method, @destination))
   claim @oversized.offers == @items.flat_map(item => if_oversized(item, @destination))
+  claim @refused.offers
+    == @listings.flat_map(listing => as_entries(names.refused_in(listing, @destination)))
+
+  claim if @refused.offered == 0 {
+    every listing in @listings { names.loses_nothing(listing, @destination) }
+  }
 
 spec fn if_swollen(item: Item, method: Method, destination: Destination) -> [Entry<Item>] {
   growth = swelling.growth(method, item, destination.block_size)
@@ -43,6 +50,10 @@ spec fn if_oversized(item: Item, destination: Destination) -> [Entry<Item>] {
   if map.size > limit { [Entry { score: map.size, item }] } else { [] }
 }
 
+spec fn as_entries(refusals: [Refusal]) -> [Entry<Refusal>] {
+  refusals.map(refusal => Entry { score: 0, item: refusal })
+}
+
 // Judges the chosen method, or else all of them. `top` is how many files each list names.
 pub fn Forecast.new(destination: Destination, chosen: Method?, top: FileCount) -> Forecast {
   claim result.destination == destination
@@ -52,7 +63,10 @@ pub fn Forecast.new(destination: Destination, chosen: Method?, top: FileCount) -
   }
 
   claim result.hungriest_method == result.plans[0].method
-  claim result.swollen.limit == top and result.oversized.limit == top
+  claim result.swollen.limit == top
+    and result.oversized.limit == top
+    and result.refused.limit == top
+  claim result.listings.is_empty()
   claim result.items.is_empty() and result.unmapped == 0 and result.unreadable == 0
   claim every plan in result.plans { plan.most_need() == 0 and plan.files == 0 }
 
@@ -75,6 +89,7 @@ pub fn Forecast.add(edit self, item: Item) {
   claim @unreadable == old @unreadable and @unmapped == old @unmapped
   claim @destination == old @destination and @hungriest_method == old @hungriest_method
   claim @swollen.limit == old @swollen.limit and @oversized.limit == old @oversized.limit
+  claim @listings == old @listings and @refused.limit == old @refused.limit
 
   @items = proof_only(@items + [item])
   for edit plan in @plans { plan.add(item) }
@@ -89,7 +104,17 @@ pub fn Forecast.add(edit self, item: Item) {
 }
 
 pub fn Forecast.add_listing(edit self, listing: Listing) {
-  for refusal in listing.refusals(@destination) { @refused.offer(0, refusal) }
+  claim @listings == old @listings + [listing] and @refused.limit == old @refused.limit
+  claim identical(self, Forecast { ..old self, listings: @listings, refused: @refused })
+
+  @listings = proof_only(@listings + [listing])
+  offer_all(edit @refused, listing.refusals(@destination))
+}
+
+fn offer_all(edit refused: Ranking<Refusal>, refusals: [Refusal]) {
+  claim refused.offers == old refused.offers + as_entries(refusals)
+
+  for refusal in refusals { refused.offer(0, refusal) }
 }
 
 pub fn Forecast.add_unmapped(edit self) {
@@ -140,6 +165,14 @@ pub fn Forecast.answer(self) -> Answer {
   claim if result == :yes and not @destination.has_symlinks {
     not any item in @items { item.kind is :symlink(_) }
   }
+
+  // Nor if the disk would lose a name, or there's no telling whether it would.
+  claim if result == :yes {
+    every listing in @listings { names.loses_nothing(listing, @destination) }
+  }
+
+  claim if @destination.has_unknown_file_system { result != :yes }
+  claim if @refused.offered > 0 { result == :no }
 
   if @plans.any(plan => @verdict(plan).answer == :yes) { return :yes }
   if @plans.any(plan => @verdict(plan).answer == :unsure) { :unsure } else { :no }

@@ -105,6 +105,8 @@ fn Options.destination(self, disk: Disk?) -> Destination {
 
 fn record(edit forecast: Forecast, finding: survey.Finding) {
   claim forecast.items == old forecast.items + if finding is :item(item) { [item] } else { [] }
+  claim forecast.listings
+    == old forecast.listings + if finding is :listing(listing) { [listing] } else { [] }
   claim forecast.unmapped == old forecast.unmapped + Int(finding is :unmapped(_, _))
   claim forecast.unreadable
     == old forecast.unreadable + Int(finding is :unreadable(_) | :attributes_unreadable(_, _))
@@ -143,11 +145,25 @@ fn make_forecast(options: Options) -> Forecast {
     result.hungriest_method == result.destination.effect_of(options.method else :plain)
       and result.swollen.limit == options.top
       and result.oversized.limit == options.top
+      and result.refused.limit == options.top
+  }
+
+  // With --to alone, a yes is for a file system that's known, and within what Linux says is free.
+  claim if succeeds and options.to is not none and options.fs is none and options.free is none {
+    every plan in result.plans {
+      if result.verdict(plan).answer == :yes {
+        result.destination.file_system is not none and any disks.Disks.figures(_) returned found {
+          not found.is_read_only
+            and plan.data + plan.high_overhead <= found.available_blocks * found.block_size
+        }
+      }
+    }
   }
 
   // Each finding that's recorded counts once, and nothing else does.
   claim if succeeds {
-    result.items.size == record.calls.size - result.unmapped - result.unreadable
+    record.calls.size
+      == result.items.size + result.listings.size + result.unmapped + result.unreadable
   }
 
   // A file that can't be examined is never passed over in silence.

@@ -30,14 +30,80 @@ pub Refusal is Listed {
   fn path_bytes(self) -> [u8] { @path }
 }
 
+spec fn is_fat(destination: Destination) -> Bool {
+  destination.file_system is some(:fat32 | :exfat)
+}
+
+spec fn is_bad(spelling: [u8]) -> Bool {
+  not is_utf8(spelling)
+    or any byte in spelling { byte < 0x20 or `"*:<>?\|`.bytes.has(byte) }
+    or spelling.ends_with(".")
+    or spelling.ends_with(" ")
+}
+
+spec fn upper_chars(spelling: [u8]) -> [Char] {
+  system.decode_file_name(spelling).chars.remaining().map(char => unicode.upper_char(char))
+}
+
+spec fn reason_for(name: Name, listing: Listing, destination: Destination) -> Reason? {
+  if name.kind == :link and not destination.has_symlinks { return :symlink }
+  if is_fat(destination) and name.kind is not (:file | :folder | :link | :unknown) {
+    return :special_file
+  }
+
+  if is_fat(destination) and is_bad(name.spelling) { return :bad_name }
+
+  alike = listing.names.count(other => upper_chars(other.spelling) == upper_chars(name.spelling))
+  if is_fat(destination) and alike > 1 { return :case_clash }
+
+  room = max(88, min(destination.block_size, 4096) - 36)
+  if destination.file_system == :ext4 and name.attribute_bytes > room {
+    :large_attributes
+  } else {
+    none
+  }
+}
+
+spec fn if_refused(name: Name, listing: Listing, destination: Destination) -> [Refusal] {
+  reason = reason_for(name, listing, destination) else return []
+  [Refusal { path: listing.path_of(name), reason }]
+}
+
+pub spec fn refused_in(listing: Listing, destination: Destination) -> [Refusal] {
+  listing.names.flat_map(name => if_refused(name, listing, destination))
+}
+
+// Whether a copy would keep every name, and keep them apart. This doesn't go by the reasons.
+pub spec fn loses_nothing(listing: Listing, destination: Destination) -> Bool {
+  every at, name in listing.names {
+    (destination.has_symlinks or name.kind != :link)
+      and (destination.file_system != :ext4
+        or name.attribute_bytes <= max(88, min(destination.block_size, 4096) - 36))
+      and if is_fat(destination) {
+        name.kind is not (:pipe | :socket | :char_device | :block_device)
+          and not is_bad(name.spelling)
+          and every before in 0..at {
+            upper_chars(listing.names[before].spelling) != upper_chars(name.spelling)
+          }
+      }
+  }
+}
+
 // If this is false, there's no need to gather names.
 pub fn may_refuse_any(destination: Destination) -> Bool {
+  claim result or every listing: Listing {
+    every name in listing.names { reason_for(name, listing, destination) is none }
+  }
+
   not destination.has_symlinks or destination.is_fat() or destination.file_system == :ext4
 }
 
 // Returns a refusal for each name that can't be stored.
 pub fn Listing.refusals(self, destination: Destination) -> List<Refusal> {
-  counts = if destination.is_fat() { count_upper_cases(@names) } else { Map<Text, Int>() }
+  claim result == refused_in(self, destination)
+  claim if result.is_empty() { loses_nothing(self, destination) }
+
+  counts = if destination.is_fat() { count_upper_cases(@names) } else { Map<List<Char>, Int>() }
   var refusals = List<Refusal>()
   for name in @names {
     clashes = destination.is_fat() and (counts.get(name.upper_case()) else 0) > 1
@@ -71,20 +137,26 @@ fn Name.first_reason(self, clashes: Bool, destination: Destination) -> Reason? {
 }
 
 fn is_bad_on_fat(spelling: [u8]) -> Bool {
+  claim result == is_bad(spelling)
+
   spelling.utf8() is none
     or spelling.any(byte => byte < ' ' or byte is '"' | '*' | ':' | '<' | '>' | '?' | '\\' | '|')
     or spelling.last() is some('.' | ' ')
 }
 
 // Each character stays one character, so ß doesn't become SS. A byte that isn't UTF-8 has no case.
-fn Name.upper_case(self) -> Text {
-  var upper = ""
-  for char in system.decode_file_name(@spelling).chars { upper.push_char(unicode.upper_char(char)) }
-  upper
+fn Name.upper_case(self) -> List<Char> {
+  claim result == upper_chars(@spelling)
+
+  system.decode_file_name(@spelling).char_list().map(char => unicode.upper_char(char))
 }
 
-fn count_upper_cases(names: [Name]) -> Map<Text, Int> {
-  var counts = Map<Text, Int>()
+fn count_upper_cases(names: [Name]) -> Map<List<Char>, Int> {
+  claim every upper: List<Char> {
+    (result.get(upper) else 0) == names.count(name => upper_chars(name.spelling) == upper)
+  }
+
+  var counts = Map<List<Char>, Int>()
   for name in names { counts.increment(name.upper_case()) }
   counts
 }
