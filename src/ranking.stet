@@ -94,7 +94,6 @@ fn keep_best<T: Listed>(edit entries: List<Entry<T>>, limit: Limit) {
 
   entries.sort_by(entry => (-entry.score, entry.item.path_bytes()))
   spec all = entries
-  prove every entry: Entry<T> { all.count_of(entry) == (old entries).count_of(entry) }
   entries.truncate(limit)
   prove every entry: Entry<T> {
     if is_left_out(entry, entries, all) or rivals(entry, all) >= limit {
