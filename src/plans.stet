@@ -39,6 +39,9 @@ fn Destination.refuses_symlink(self, item: Item) -> Bool {
 }
 
 fn Destination.high_overhead(self, method: Method, item: Item) -> i128 {
+  claim result
+    == overhead.high(method, item, @block_size, @file_system is not some(:ext4 | :fat32 | :exfat))
+
   overhead.high(method, item, @block_size, @file_system?.inodes_take_space else true)
 }
 
