@@ -4,8 +4,15 @@ Forecasts the space that a tree will need on another disk, for each way of copyi
 holes in sparse files, matches up hard links, and rounds the data out to the destination's blocks.
 The overhead allows for extended attributes. It runs on Linux, and only reads.
 
+    out/willitfit photos --to /media/stick
+
+`--to` reads the destination from the disk that holds that folder: the space that an ordinary user
+may fill, the block size, the free inodes and the file system.
+
 Build it with `stet release -o out/willitfit`, which needs a C compiler. Keep
 out/willitfit.foreign beside the program.
+
+If the disk isn't at hand, describe it:
 
     mkdir vms
     truncate -s 400G vms/disk.img
@@ -30,9 +37,27 @@ Swelling under plain: 2 files
  10.0 MiB  10.0 MiB   20.0 MiB  hard links split  base.iso
 ```
 
-For a FAT32 stick:
+`--fs` names its file system, as in `out/willitfit vms --fs fat32 --free 64GB`.
 
-    out/willitfit vms --free 64GB --block-size 32K --max-file-size 4294967295 --no-holes --no-hard-links --no-symlinks
+| Name | Default block | Largest file | Holes, hard links, symbolic links |
+|-|-|-|-|
+| ext4 | 4K | 4,294,967,295 blocks | yes |
+| xfs, btrfs, tmpfs | 4K | no limit | yes |
+| fat32 | 32K | 4,294,967,295 bytes | no |
+| exfat | 128K | no limit | no |
+
+If `--to` finds any other, such as ext3, NFS or FUSE, the answer is "unsure" at best without `--fs`.
+Typed options replace what `--to` read, but none lifts a file system's own limits.
+
+A name that the destination can't store fails every method. It's listed under "Can't be stored",
+with the first of these that applies. The source itself is spared 3 and 4.
+1. Symbolic link, on a disk without them.
+2. Special file: a pipe, socket or device, on fat32 or exfat.
+3. Bad name, on those two: it isn't UTF-8, has a character below U+0020 or one of `"*:<>?\|`, or
+   ends in a dot or a space.
+4. Case clash, on those two: another name in its folder is the same once each character is put in
+   its one-character upper case. So é clashes with É, but ß not with SS.
+5. Large attributes, on ext4: they pass one block or 4 KiB.
 
 `--help` lists the options. G and GiB are powers of 1,024, and GB is a power of 1,000.
 
@@ -40,7 +65,7 @@ For a FAT32 stick:
 |-|-|
 | 0 | Some method fits. To ask about the one that you'll use, pass `--method`. |
 | 1 | No method fits. |
-| 2 | There's no forecast: a bad option, a source that can't be read, or lost output. |
+| 2 | There's no forecast: a bad option, a source that can't be read, a `--to` that's missing, read-only or no folder, or lost output. |
 | 3 | Unsure: it depends on the overhead, or part of the tree is unreadable or was changing. |
 
 ## Limits
@@ -52,8 +77,10 @@ For a FAT32 stick:
   131,072 bytes as "128 KB". Write it like 128K, or as a number of bytes.
 - ext2 and ext3 aren't covered. Widely scattered data can take twice the forecast there.
 - Attributes get the space that they'd take on ext4 with its usual 256-byte inodes. With the old
-  128-byte ones, even a short label takes a block. Without `ea_inode`, ext4 refuses more than about
-  a block of attributes on one file, however much is free, and the forecast doesn't warn of that.
+  128-byte ones, even a short label takes a block. `ea_inode` is taken to be off.
+- Without `--to` or `--fs`, no name is refused, except for a link under `--no-symlinks`.
+- A file system is judged by its type, and not by its settings, such as quotas or ext4's `casefold`
+  and `bigalloc`. Only the five reasons above are looked for. NOTES.md lists some that aren't.
 - Linux shows `trusted.` attributes only to root, so ask as the user who will make the copy.
 
 ## What's proved
@@ -68,10 +95,18 @@ Finding them is only tested.
   the file gets exactly those. If that fails, or no file could have them, it's counted as full. So
   is every other file.
 - There's a plan for each method that was asked about, on the destination that the options describe.
-  Each starts empty, and they all hold the same files.
+  Each starts empty, and they all hold the same files. What's typed replaces what `--to` read, and
+  the file system's limits in the table above always apply.
 - A method's verdict is "yes" exactly when its data and the high end of its overhead are within the
-  free space, none of the destination's limits is broken, and nothing was reported unreadable. It's
-  "no" exactly when a limit is broken, or the data and the low end don't fit.
+  free space, none of the destination's limits is broken, no name is refused, nothing was reported
+  unreadable, and `--to` didn't leave the file system unknown. It's "no" exactly when a limit is
+  broken, a name is refused, or the data and the low end don't fit.
+- With `--to` and neither `--free` nor `--fs`, a "yes" is within the space that Linux gave as
+  available, on a disk that isn't read-only and was taken for a known file system. Telling which one
+  it is is only tested.
+- A name is refused exactly when one of the five reasons applies, and gets the first. So with a
+  "yes" on fat32 or exfat, no two names in a folder are the same in upper case. Gathering each
+  folder's names, making their paths, and adding up their attributes are only tested.
 - A file above the size limit fails the plan, whatever the total.
 - With `--no-symlinks`, so does a symbolic link, under every method.
 - A file, folder or link gets just the attributes that were listed for it, and the high overhead has
@@ -80,8 +115,9 @@ Finding them is only tested.
   same goes for a folder that can't be read, or that changes while the walk is inside it, is only
   tested.
 - A file's growth is its data there, less the space that it takes here, and no method makes that
-  more than plain does. The two lists are the top of the files that grow, and of those above the
-  size limit: highest first, with ties by path, and with none left out for a lower one.
+  more than plain does. Two lists are the top of the files that grow, and of those above the size
+  limit: highest first, with ties by path, and with none left out for a lower one. The third is the
+  first of the refused names, in byte order of path.
 - With good options, the exit code is that of the best verdict, or 2 if there's no forecast or the
   report was lost.
 - The Stet code only reads files, and runs no other program. That leaves out the C files.
@@ -94,20 +130,31 @@ Finding them is only tested.
 ## What's only tested
 - Walking the tree, so that each file is found and handed on once, reading the options, and the text
   of the report. Drawn real trees are compared with a model, for data, verdicts, lists and exit
-  codes.
+  codes. Another model judges trees with awkward names, links, pipes, sockets and attributes.
 - Mapping holes, which is a short C file (src/holes.c). It runs inside the program with no sandbox,
   so the proofs assume that it behaves. At each of its opens, stats and seeks, a test makes the call
   fail, and resizes, replaces or removes the file.
 - Listing attributes, which is another such file (src/attributes.c). A test makes each of its calls
   fail, and tries it on links and on very long paths.
-- That the C files leave the tree unchanged. A test compares the tree and its attributes before and
-  after, and watches for any file that's opened for writing.
+- Reading the destination's disk, which is a third (src/disks.c). A test makes each of its calls
+  fail, and makes a disk look read-only.
+- That the C files leave the tree and the destination unchanged. A test compares both, with their
+  attributes, before and after, and watches for any file that's opened for writing.
 - The overhead range, which is an estimate. Real copies by `cp` on ext4, and ext4 images with blocks
   of 1, 4 and 64 KiB, land inside it, with and without attributes. Other file systems aren't tested,
   and nor is rsync.
 
-A million sparse files took 9 seconds and under 20 MB. A 400 GiB file in two million pieces took 2
-seconds and 120 MB.
+## Which file systems were really tried
+- ext4: `--to` on a mounted disk, and real copies and images, with and without `--fs ext4`. Images
+  with 1 KiB blocks refuse the same attributes as the forecast does, on each side of the limit.
+- tmpfs: `--to` on a mounted one. So were devtmpfs and proc, which are unknown.
+- xfs, btrfs, fat32 and exfat: never. Their rules are only tested against a model and a made-up list
+  of mounts. Nor was a real read-only mount tried.
 
-The scripts in test/ need python3, a C compiler and a file system with holes. test/real_copies.py
-also needs mke2fs. It and test/attributes.py skip themselves off ext4.
+## Speed and tests
+A million sparse files took 9 seconds and under 20 MB. A 400 GiB file in two million pieces took 2
+seconds and 120 MB. A million clashing names in one folder took 10 seconds and 175 MB for exfat.
+
+The scripts in test/ need python3, a C compiler, findmnt and a file system with holes.
+test/real_copies.py also needs mke2fs. It, test/attributes.py and test/reports.py skip themselves
+off ext4.
