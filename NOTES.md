@@ -1,11 +1,10 @@
 # Notes
 
 ## Open questions about the spec
-- Should more be refused than the five reasons in README.md? Rule 10 is kept for just those, since
-  the ticket lists no others. These can still get "yes": a case clash in an ext4 or tmpfs folder
-  that has `casefold` on, a name of over 255 bytes from an NTFS or exFAT source, a symbolic link
-  whose target is too long for XFS or for a small ext4 block, a FAT32 folder with over 65,536
-  entries, and a name such as `LONGFI~1.TXT` that FAT32 has given to another as its short form.
+- What should two sources with one name get, such as `2025/photos` and `2026/photos`? The ticket
+  doesn't say. `cp -a` merges such folders, and one's files silently replace the other's. So by
+  rule 10 the answer is "no" on every disk, even if the folders have no file in common. Both count
+  in full, and are listed under "Can't be stored" as "same name", or "case clash" on a FAT.
 
 ## Rules that must always hold
 1. If I'm told that a copy fits, its data and the high end of its overhead are within my free
@@ -21,9 +20,11 @@
 8. If I'm told that a copy to ext4 fits, it fits with its extended attributes too.
 9. I'm never told that a tree with a symbolic link fits on a disk that I said has none.
 10. I'm never told that a tree fits on a file system that can't store one of its names, or would
-    take two of them for one.
+    take two of them for one, apart from the cases that README.md gives as limits.
 11. With `--to` alone, I'm never told "yes" for more than that disk has free, or for a file system
     that the program doesn't know.
+12. If a source that I named can't be read, I get no forecast for the rest.
+13. Naming one more source never lowers any method's data.
 
 ## Other rules
 - The destination has two file limits: the largest size of one file, and the number of files.
@@ -47,10 +48,20 @@
 - A name whose attributes can't be read counts as unreadable, and its data still counts. A folder
   that can't be listed either counts twice. A disk that doesn't support attributes has none.
 - The size limit applies to a file's length, holes included. A file exactly at the limit passes.
-- `--max-files` counts folders and links as well, including the source itself.
-- Hard links outside the tree don't count. A file with several names is listed under the first.
-- The source may be one file. If it's a symbolic link it's followed, but no link below it is.
-  Other disks that are mounted in the tree are included.
+- `--max-files` counts folders and links as well, including each source itself.
+- Hard links are matched across all the sources, and those outside them don't count. A file with
+  several names is listed under the first, going by each part of its path in turn.
+- A source may be a file. If it's a symbolic link it's followed, but no link below it is. Other
+  disks that are mounted in the tree are included.
+- With several sources, each one's name adds to the high overhead and not the low, and is judged
+  like any other name in one folder. A lone source's name is neither counted nor judged.
+- The order in which I type the sources doesn't change the report.
+- A source that's typed twice, apart from slashes at the end, counts once, as it does for `cp`. If
+  it's spelled two ways, like `a` and `./a`, that's two sources with one name. A source that's
+  inside another is copied again, so it counts again.
+- One of several sources can't be read if it's missing, if it's a file that I may not read or a
+  folder that I can't list or enter, or if its own attributes can't be read. Anything unreadable
+  below it, or a change to it during the walk, still gets a report.
 - With `--no-holes`, every method fills holes. With `--no-hard-links`, a method that keeps links
   fails if the tree has any.
 - On a disk without symbolic links, every method fails if there's one below the source, even a
@@ -65,8 +76,8 @@
   If Linux doesn't say what it's mounted as, its file system is unknown.
 - A name that's refused for an earlier reason still makes the others in its clash count. One that
   can't be examined isn't judged, and counts as unreadable.
-- "Can't be stored" is in the order of the paths' own bytes, even if they aren't UTF-8. The source
-  sorts as ".".
+- "Can't be stored" is in the order of the paths' own bytes, even if they aren't UTF-8. A lone
+  source sorts as ".".
 - A file that's written to while it's mapped isn't counted as full, so long as it keeps its device,
   inode number and size.
 - A folder whose names change while the walk is inside it counts as unreadable. A change before or
@@ -75,7 +86,9 @@
   that it had when the walk met it. One that's removed before it's examined is left out. If
   that changes a folder that the walk is inside, the answer is "unsure" at best.
 - Listing a folder may set its access time, as `ls` does. No regular file's times change.
-- Each name that can't be read or mapped gets a line on standard error. Paths start at the source,
-  which is shown as ".", and are cut short there after 1,000 bytes.
+- Each name that can't be read or mapped gets a line on standard error. Paths are cut short there
+  after 1,000 bytes.
+- Paths start below a lone source, which is shown as ".". With several, each path begins with its
+  source as it was typed, less any slashes at the end.
 - Swelling is a file's data there, less the space that it takes here. It's ranked for `--method`,
   or else for plain, which needs the most. Ties go by path.

@@ -80,7 +80,13 @@ with the first of these that applies. The source itself is spared 3 and 4.
   128-byte ones, even a short label takes a block. `ea_inode` is taken to be off.
 - Without `--to` or `--fs`, no name is refused, except for a link under `--no-symlinks`.
 - A file system is judged by its type, and not by its settings, such as quotas or ext4's `casefold`
-  and `bigalloc`. Only the five reasons above are looked for. NOTES.md lists some that aren't.
+  and `bigalloc`.
+- Only the reasons above are looked for, so these can get "yes" though the copy would fail:
+  - a case clash in an ext4 or tmpfs folder that has `casefold` on
+  - a name of over 255 bytes, as from an NTFS or exFAT source
+  - a symbolic link whose target is too long for XFS, or for a small ext4 block
+  - a FAT32 folder with over 65,536 entries
+  - a name such as `LONGFI~1.TXT`, which FAT32 has given to another as its short form
 - Linux shows `trusted.` attributes only to root, so ask as the user who will make the copy.
 
 ## What's proved
