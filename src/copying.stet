@@ -22,9 +22,11 @@ pub data Item {
   on_disk: i128,                        // the space that it takes at the source
   source_block_size: BlockSize = 4096,  // the smallest piece that that space comes in
   names: NameCount = 1,                 // its names inside the tree
-  name_bytes: ByteCount,                // the total length of those names, without their folders
+  source_names: Size = 0,               // how many of those are sources themselves
+  source_name_bytes: ByteCount = 0,     // their total length, without their folders
+  name_bytes: ByteCount,                // the same for the rest
   attributes: List<Attribute> = [],
-}
+} where source_names <= names
 
 pub Item is Listed {
   fn path_bytes(self) -> [u8] { @path.bytes }

@@ -23,12 +23,10 @@ const attribute_block_bytes = 4096  // A larger block is usually a cluster, whic
 pub fn low(method: Method, item: Item) -> i128 {
   claim result >= 0
 
-  // Only the source has no name. Its entry goes in a folder that's already there, and may have
-  // room.
-  if item.name_bytes == 0 { return 0 }
-
+  // A source's entry goes in a folder that's already there, and may have room.
+  entries = i128(item.names - item.source_names) * lean_entry_bytes + item.name_bytes
   target_bytes = if item.kind is :symlink(size) and size > target_bytes_in_inode { size } else { 0 }
-  i128(item.names) * lean_entry_bytes + item.name_bytes + i128(target_bytes) * method.copies(item)
+  entries + i128(target_bytes) * method.copies(item)
 }
 
 pub spec fn value_bytes(attributes: [Attribute]) -> Int {
@@ -47,8 +45,8 @@ pub fn high(
   // Each copy has room for the values of its attributes.
   claim result >= low(method, item) + method.copies(item) * value_bytes(item.attributes)
 
-  entries =
-    i128(item.names) * wasteful_entry_bytes + i128(item.name_bytes) * wasteful_bytes_per_name_byte
+  name_bytes = i128(item.name_bytes) + item.source_name_bytes
+  entries = i128(item.names) * wasteful_entry_bytes + name_bytes * wasteful_bytes_per_name_byte
   extra: i128 = match item.kind {
     :file(map) if method.keeps_holes => with_holes_bytes(item, map, block_size)
     :file(map) => index_bytes(map.all_blocks(block_size), min(map.size, 1), block_size)

@@ -24,6 +24,21 @@ test "hard links that are kept share an inode, but each has its name" {
   expect high(:plain, item, 4096) == 3 * 132 + 3 * 1024
 }
 
+test "a source's name adds to the high overhead as any other does, and nothing to the low" {
+  method = each(Method.all)
+  sources = each(0..=3)
+  below = full_file("notes", 10, names: 3)
+  item = Item {
+    ..below,
+    source_names: sources,
+    source_name_bytes: 5 * sources,
+    name_bytes: 5 * (3 - sources),
+  }
+
+  expect high(method, item, 4096) == high(method, below, 4096)
+  expect low(method, item) == (3 - sources) * (8 + 5)
+}
+
 test "a file in many pieces needs a block to list them, if its holes are kept" {
   item = sparse_file("a", 1000, [(0, 1), (200, 201), (400, 401), (600, 601), (800, 801)])
   expect high(:sparse, item, 100) == 132 + 1024 + 5 * 8 + 5 * 64 + 100

@@ -180,6 +180,7 @@ fn describe(source: Path, below: [u8], metadata: Metadata, report: fn(Finding)) 
     kind,
     on_disk: i128(metadata.blocks) * stat_block_bytes,
     source_block_size: metadata.block_size.clamp(stat_block_bytes, usual_block_bytes),
+    source_names: Int(below.is_empty()),
     name_bytes: (below.cut_last('/').1 else below).size,
     attributes,
   }
