@@ -7,14 +7,18 @@ import ./ranking { Listed }
 
 // One name for something. Each hard link is a name of its own.
 pub data Name {
-  spelling: List<u8>,  // This is empty for the source itself, whose copy may be given any name.
+  path: List<u8>,  // from its listing's folder
   kind: FileKind,
   attribute_bytes: i128 = 0,  // as ext4 packs them
 }
 
-// All the names in one folder. `folder` is its path from the source. For the source that's empty,
-// and the source itself is among the names.
-pub data Listing { folder: List<u8>, names: List<Name> }
+// All the names that go in one folder. If they're the sources, `folder` is empty, and each has the
+// path that was typed. A lone source has none, since its copy may be given any name.
+pub data Listing { folder: List<u8>, names: List<Name>, is_of_sources: Bool = false }
+
+pub fn last_part(path: [u8]) -> [u8] { path.cut_last('/').1 else path }
+
+fn Name.spelling(self) -> [u8] { last_part(@path) }
 
 pub table Reason   | text: Str {
   symlink          | "symbolic link"
@@ -22,6 +26,7 @@ pub table Reason   | text: Str {
   bad_name         | "bad name"
   case_clash       | "case clash"
   large_attributes | "large attributes"
+  same_name        | "same name"
 }
 
 pub data Refusal { path: List<u8>, reason: Reason }
@@ -51,17 +56,17 @@ spec fn reason_for(name: Name, listing: Listing, destination: Destination) -> Re
     return :special_file
   }
 
-  if is_fat(destination) and is_bad(name.spelling) { return :bad_name }
+  if is_fat(destination) and is_bad(name.spelling()) { return :bad_name }
 
-  alike = listing.names.count(other => upper_chars(other.spelling) == upper_chars(name.spelling))
+  alike =
+    listing.names.count(other => upper_chars(other.spelling()) == upper_chars(name.spelling()))
   if is_fat(destination) and alike > 1 { return :case_clash }
 
   room = max(88, min(destination.block_size, 4096) - 36)
-  if destination.file_system == :ext4 and name.attribute_bytes > room {
-    :large_attributes
-  } else {
-    none
-  }
+  if destination.file_system == :ext4 and name.attribute_bytes > room { return :large_attributes }
+
+  same = listing.names.count(other => other.spelling() == name.spelling())
+  if listing.is_of_sources and same > 1 { :same_name } else { none }
 }
 
 spec fn if_refused(name: Name, listing: Listing, destination: Destination) -> [Refusal] {
@@ -79,20 +84,23 @@ pub spec fn loses_nothing(listing: Listing, destination: Destination) -> Bool {
     (destination.has_symlinks or name.kind != :link)
       and (destination.file_system != :ext4
         or name.attribute_bytes <= max(88, min(destination.block_size, 4096) - 36))
+      and (not listing.is_of_sources
+        or every before in 0..at { listing.names[before].spelling() != name.spelling() })
       and if is_fat(destination) {
         name.kind is not (:pipe | :socket | :char_device | :block_device)
-          and not is_bad(name.spelling)
+          and not is_bad(name.spelling())
           and every before in 0..at {
-            upper_chars(listing.names[before].spelling) != upper_chars(name.spelling)
+            upper_chars(listing.names[before].spelling()) != upper_chars(name.spelling())
           }
       }
   }
 }
 
-// If this is false, there's no need to gather names.
+// If this is false, there's no need to gather the names below the sources.
 pub fn may_refuse_any(destination: Destination) -> Bool {
   claim result or every listing: Listing {
-    every name in listing.names { reason_for(name, listing, destination) is none }
+    listing.is_of_sources
+      or every name in listing.names { reason_for(name, listing, destination) is none }
   }
 
   not destination.has_symlinks or destination.is_fat() or destination.file_system == :ext4
@@ -104,10 +112,12 @@ pub fn Listing.refusals(self, destination: Destination) -> List<Refusal> {
   claim if result.is_empty() { loses_nothing(self, destination) }
 
   counts = if destination.is_fat() { count_upper_cases(@names) } else { Map<List<Char>, Int>() }
+  source_counts = if @is_of_sources { count_spellings(@names) } else { Map<List<u8>, Int>() }
   var refusals = List<Refusal>()
   for name in @names {
     clashes = destination.is_fat() and (counts.get(name.upper_case()) else 0) > 1
-    if name.first_reason(clashes, destination) is some(reason) {
+    is_repeated = @is_of_sources and (source_counts.get(name.spelling()) else 0) > 1
+    if name.first_reason(clashes, is_repeated, destination) is some(reason) {
       refusals.push(Refusal { path: @path_of(name), reason })
     }
   }
@@ -116,15 +126,15 @@ pub fn Listing.refusals(self, destination: Destination) -> List<Refusal> {
 }
 
 fn Listing.path_of(self, name: Name) -> List<u8> {
-  if name.spelling.is_empty() { return ['.'] }
-  if @folder.is_empty() { name.spelling } else { concat([@folder, "/", name.spelling]) }
+  if name.path.is_empty() { return ['.'] }
+  if @folder.is_empty() { name.path } else { concat([@folder, "/", name.path]) }
 }
 
-fn Name.first_reason(self, clashes: Bool, destination: Destination) -> Reason? {
+fn Name.first_reason(self, clashes: Bool, is_repeated: Bool, destination: Destination) -> Reason? {
   if @kind == :link and not destination.has_symlinks { return :symlink }
   if destination.is_fat() {
     if @kind is :pipe | :socket | :char_device | :block_device { return :special_file }
-    if is_bad_on_fat(@spelling) { return :bad_name }
+    if is_bad_on_fat(@spelling()) { return :bad_name }
     if clashes { return :case_clash }
   }
 
@@ -133,7 +143,7 @@ fn Name.first_reason(self, clashes: Bool, destination: Destination) -> Reason? {
     return :large_attributes
   }
 
-  none
+  if is_repeated { :same_name } else { none }
 }
 
 fn is_bad_on_fat(spelling: [u8]) -> Bool {
@@ -146,17 +156,27 @@ fn is_bad_on_fat(spelling: [u8]) -> Bool {
 
 // Each character stays one character, so ß doesn't become SS. A byte that isn't UTF-8 has no case.
 fn Name.upper_case(self) -> List<Char> {
-  claim result == upper_chars(@spelling)
+  claim result == upper_chars(@spelling())
 
-  system.decode_file_name(@spelling).char_list().map(char => unicode.upper_char(char))
+  system.decode_file_name(@spelling()).char_list().map(char => unicode.upper_char(char))
 }
 
 fn count_upper_cases(names: [Name]) -> Map<List<Char>, Int> {
   claim every upper: List<Char> {
-    (result.get(upper) else 0) == names.count(name => upper_chars(name.spelling) == upper)
+    (result.get(upper) else 0) == names.count(name => upper_chars(name.spelling()) == upper)
   }
 
   var counts = Map<List<Char>, Int>()
   for name in names { counts.increment(name.upper_case()) }
+  counts
+}
+
+fn count_spellings(names: [Name]) -> Map<List<u8>, Int> {
+  claim every spelling: List<u8> {
+    (result.get(spelling) else 0) == names.count(name => name.spelling() == spelling)
+  }
+
+  var counts = Map<List<u8>, Int>()
+  for name in names { counts.increment(name.spelling()) }
   counts
 }

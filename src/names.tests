@@ -6,10 +6,10 @@ fn disk(file_system: FileSystem?) -> Destination {
   Destination { file_system, block_size: 4096, free: 0, has_symlinks }
 }
 
-fn named(spelling: [u8], kind: FileKind = :file) -> Name { Name { spelling, kind } }
+fn named(path: [u8], kind: FileKind = :file) -> Name { Name { path, kind } }
 
-fn refused(destination: Destination, names: [Name]) -> List<Text> {
-  Listing { folder: [], names }.refusals(destination)
+fn refused(destination: Destination, names: [Name], is_of_sources: Bool = false) -> List<Text> {
+  Listing { folder: [], names, is_of_sources }.refusals(destination)
     .map(refusal => "{refusal.path.utf8_lossy()}: {refusal.reason.text}")
 }
 
@@ -85,4 +85,18 @@ test "the source is judged by what it is" {
   expect refused(disk(:fat32), [named("", :pipe)]) == [".: special file"]
   expect refused(disk(:ext4), [Name { ..named(""), attribute_bytes: 5000 }])
     == [".: large attributes"]
+}
+
+test "a FAT judges each of several sources by the last part of its path" {
+  sources = [named("bad?/fine"), named("fine/bad?"), named("a/Photos"), named("/b/photos")]
+  expect refused(disk(each(FileSystem.fat32, :exfat)), sources, is_of_sources: true)
+    == ["fine/bad?: bad name", "a/Photos: case clash", "/b/photos: case clash"]
+  expect refused(disk(:ext4), sources, is_of_sources: true) == []
+}
+
+test "no disk keeps two sources with one name apart" {
+  file_system = each<FileSystem?>(:ext4, :xfs, :btrfs, :tmpfs, :fat32, :exfat, none)
+  why = if file_system is some(:fat32 | :exfat) { "case clash" } else { "same name" }
+  sources = [named("a/x", :folder), named("x/y"), named("x", each(FileKind.file, :folder))]
+  expect refused(disk(file_system), sources, is_of_sources: true) == ["a/x: {why}", "x: {why}"]
 }

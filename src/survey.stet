@@ -39,7 +39,7 @@ fn OpenFolders.add(edit self, below: [u8], metadata: Metadata, item: Item) {
 
   attribute_bytes = overhead.packed_bytes(item.attributes)
   @names_by_path.get_or_insert(folder, [])
-    .push(Name { spelling, kind: metadata.kind, attribute_bytes })
+    .push(Name { path: spelling, kind: metadata.kind, attribute_bytes })
 }
 
 fn OpenFolders.close(edit self, folder: [u8], report: fn(Finding)) {

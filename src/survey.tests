@@ -221,9 +221,8 @@ test "each name is in its own folder's listing, with its file's attributes" {
 
   var lines = List<Text>()
   walk("top", true, finding => if finding is :listing(listing) {
-    shown = listing.names.map(
-      name => "{name.spelling.utf8_lossy()} {name.kind.name} {name.attribute_bytes}"
-    )
+    shown =
+      listing.names.map(name => "{name.path.utf8_lossy()} {name.kind.name} {name.attribute_bytes}")
     lines.push("{listing.folder.utf8_lossy()}/: {shown.join(", ")}")
   })
 
