@@ -12,12 +12,16 @@ import ./names
 import ./plans { Answer, Destination, FileCount }
 import ./report
 import ./sizes { WrittenBlockSize, WrittenSize }
+import ./sources
 import ./survey
 
+type Files = List<cli.File> where it.size > 0
+
 // Forecasts the space that a tree will need on another disk, for each way of copying it.
+// Several sources, folders or files, are taken as one copy into a folder that's already there.
 // Exits with 0 if a method fits, 1 if none does, 2 if there's no forecast and 3 if it's unsure.
 data Options {
-  source: cli.File,
+  sources: Files,
   to: cli.File?,                  // read the destination from the disk that holds this folder
   fs: FileSystem?,                // its file system
   free: WrittenSize?,             // its free space, such as 500G or 2TB (required without --to)
@@ -35,7 +39,7 @@ data Options {
     block_size?.bytes != 0, "--block-size must be at least one byte"
 
 Options is cli.Cli {
-  source as "SOURCE",
+  sources as "SOURCE",
   to as "--to FOLDER",
   fs as "--fs",
   free as "--free SIZE",
@@ -173,7 +177,11 @@ fn make_forecast(options: Options) -> Forecast {
   disk: Disk? = if options.to is some(folder) { disks.examine(folder.path()) } else { none }
   var forecast = Forecast(options.destination(disk), options.method, options.top)
   wants_names = names.may_refuse_any(forecast.destination)
-  survey.walk(options.source.path(), wants_names, finding => record(edit forecast, finding))
+  survey.walk(
+    sources.gather(options.sources),
+    wants_names,
+    finding => record(edit forecast, finding),
+  )
   forecast
 }
 
@@ -201,6 +209,8 @@ fn main() -> u8 {
   forecast = make_forecast(options) catch e {
     return match e {
       io.Error(reason) => io.report(no_forecast, "willitfit: {reason}")
+      sources.Unusable(bad) =>
+        io.report(no_forecast, "willitfit: {bad.source}: {system.unquoted_line(bad.problem)}")
       disks.Unusable(to) =>
         io.report(no_forecast, "willitfit: --to {to.folder}: {system.unquoted_line(to.problem)}")
     }

@@ -100,6 +100,7 @@ test "a bad command line gets no forecast" with scenarios {
   (arguments, message) = each(
     ("nowhere --free 1G", "\"nowhere\": no such file or folder"),
     ("top", "--free is needed"),
+    ("--free 1G", "too few arguments for SOURCE"),
     ("top --to nowhere", "--to nowhere: No such file or directory"),
     ("top --to nowhere --fs xfs --free 1G --block-size 4K --max-files 9", "--to nowhere"),
     ("top --fs ext4", "--free is needed"),
@@ -281,5 +282,81 @@ test "an unknown file system takes away a yes, and changes nothing else" with sc
     ran = run_command("top --to there {arguments}")
     expect ran.exit_code == code and ran.stdout.count(verdict) == 4
     expect ran.stdout.contains("Destination: unknown file system, ") == (code != 0)
+  })
+}
+
+fn with_sources(scene: fn()) {
+  files: List<(Str, [u8])> = [("a/x", "x"), ("b/y", "x"), ("home/a/z", "x"), ("notes", "x")]
+  scenarios.run(main, autostart: false, files: files, scene)
+}
+
+test "several sources get one report, in any order and among the options" with scenarios {
+  arguments = each(
+    "b home/./a notes --free 1M --method plain",
+    "--free 1M --method plain notes home/./a// b/",
+    "notes --free 1M b --method plain home/./a",
+    "b notes b/ home/./a notes --free 1M --method plain",
+  )
+
+  with_sources(() => {
+    stdout = """
+      Source:      3 files and 2 folders, taking 9.5 KiB
+      Destination: 1.0 MiB free, 4096-byte blocks
+
+      Method  Like      Holes   Links      Data          Overhead  Fits?
+      plain   rsync -a  filled  split  12.0 KiB  18 B to 13.9 KiB  yes: 998.1 KiB to spare
+
+      Swelling under plain: 3 files
+       Growth   Here    There  Why            File
+      3.5 KiB  512 B  4.0 KiB  larger blocks  b/y
+      3.5 KiB  512 B  4.0 KiB  larger blocks  home/./a/z
+      3.5 KiB  512 B  4.0 KiB  larger blocks  notes
+
+      """
+
+    expect run_command(arguments) == CommandResult { stdout }
+  })
+}
+
+test "each source counts toward --max-files, even one that's inside another" with scenarios {
+  (typed, count) = each(("a b", 4), ("a notes", 3), ("a a/x", 3), ("home home/a", 5))
+  with_sources(() => {
+    expect run_command("{typed} --free 1M --max-files {count}").exit_code == 0
+    ran = run_command("{typed} --free 1M --max-files {count - 1}")
+    expect ran.exit_code == 1 and ran.stdout.count("too many files ({count})") == 4
+  })
+}
+
+test "two sources with one name never fit" with scenarios {
+  with_sources(() => {
+    ran = run_command("home/a b a --free 1T")
+    expect ran.exit_code == 1 and ran.stdout.count("no: some of it can't be stored") == 4
+    expect ran.stdout.contains("2 names\nWhy        Name\nsame name  a\nsame name  home/a\n")
+  })
+}
+
+test "a source with no name of its own is only accepted alone" with scenarios {
+  typed = each(".", "./", "..", "/", "//", "b/.", "home/a/..", "home/a/../")
+  with_sources(() => {
+    ran = run_command("a {typed} --free 1G")
+    expect ran.exit_code == 2 and ran.stdout == "" and ran.stderr.contains(typed)
+    expect ran.stderr.ends_with(": each of several sources needs a name of its own\n")
+    expect run_command("{typed} --free 1G").exit_code == 0
+  })
+}
+
+test "on standard error, a path begins with its source" with scenarios {
+  attributes.Attributes.denied = ["y"]
+  with_sources(() => {
+    main_host().edit_disk(disk => disk.denied = ["home/a"])
+    ran = run_command("home/ ./b --free 1T")
+    expect ran.exit_code == 3 and ran.stderr == """
+      willitfit: ./b/y: can't read its attributes: Permission denied
+      willitfit: "home/a": access is denied
+
+      """
+
+    stderr = "willitfit: \"gone\": no such file or folder\n"
+    expect run_command("a gone/ b --free 1G") == CommandResult { exit_code: 2, stderr }
   })
 }

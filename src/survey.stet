@@ -1,4 +1,4 @@
-// Walks the source tree, and reports each thing in it once.
+// Walks the sources, and reports each thing in them once.
 import file_details
 import file_trees
 import io
@@ -9,6 +9,7 @@ import ./copying { Item, Kind }
 import ./holes
 import ./names { Listing, Name }
 import ./overhead
+import ./sources { Source }
 
 pub type Finding =
   | item(Item)
@@ -23,13 +24,26 @@ const stat_block_bytes = 512  // the unit of st_blocks, on every file system
 // up to the usual size of a block.
 const usual_block_bytes = 4096
 
-// An item with several hard links waits here until the walk has met all of its names.
+// An item with several hard links waits here until the walk has met its names in every source.
 type Linked = Map<(Int, Int), Item>  // by device and inode
 
-// Names wait here until the walk leaves their folder, since a later one may clash with them.
-type OpenFolders { wants_names: Bool, names_by_path: Map<List<u8>, List<Name>> = Map() }
+// Names wait here until the walk leaves their folder, since a later one may clash with them. The
+// sources' own names all go in one folder, so they wait until the end.
+type OpenFolders {
+  wants_names: Bool,
+  names_by_path: Map<List<u8>, List<Name>> = Map(),  // from the source that's being walked
+  source_names: List<Name> = [],
+}
 
-fn OpenFolders.add(edit self, below: [u8], metadata: Metadata, item: Item) {
+fn name_for(path: [u8], metadata: Metadata, item: Item) -> Name {
+  Name { path, kind: metadata.kind, attribute_bytes: overhead.packed_bytes(item.attributes) }
+}
+
+fn OpenFolders.add(edit self, source: Source, below: [u8], metadata: Metadata, item: Item) {
+  if below.is_empty() {
+    return @source_names.push(name_for(source.shown, metadata, item))
+  }
+
   if not @wants_names { return }
 
   (folder, spelling) = match below.cut_last('/') {
@@ -37,44 +51,48 @@ fn OpenFolders.add(edit self, below: [u8], metadata: Metadata, item: Item) {
     (_, none) => (below[..0], below)
   }
 
-  attribute_bytes = overhead.packed_bytes(item.attributes)
-  @names_by_path.get_or_insert(folder, [])
-    .push(Name { path: spelling, kind: metadata.kind, attribute_bytes })
+  @names_by_path.get_or_insert(folder, []).push(name_for(spelling, metadata, item))
 }
 
-fn OpenFolders.close(edit self, folder: [u8], report: fn(Finding)) {
-  names = @names_by_path.swap_remove(folder) else return
-  report(:listing(Listing { folder, names }))
+fn OpenFolders.close(edit self, source: Source, folder: [u8], report: fn(Finding)) {
+  inside = @names_by_path.swap_remove(folder) else return
+  report(:listing(Listing { folder: source.path_of(folder), names: inside }))
 }
 
 // The walk never leaves the source, nor a folder that it loses track of.
-fn OpenFolders.close_all(edit self, report: fn(Finding)) {
-  for folder in @names_by_path.keys() { @close(folder, report) }
+fn OpenFolders.close_all(edit self, source: Source, report: fn(Finding)) {
+  for folder in @names_by_path.keys() { @close(source, folder, report) }
 }
 
-// Fails only if `source` itself can't be read. It may be a link, but no link below it is followed.
-// With `wants_names`, each name that could be examined is also reported in a listing.
-pub fn walk(source: Path, wants_names: Bool, report: fn(Finding)) {
-  top = file_details.metadata(source, true) else fail io.error(source, :missing)
-  var open = OpenFolders { wants_names }
-  item = describe(source, "", top, report)
-  open.add("", top, item)
-  report(:item(item))
-  if top.kind == :folder { walk_below(source, edit open, report) }
-  open.close_all(report)
+// Fails only if a source itself can't be read. It may be a link, but no link below it is followed.
+// The sources are also reported in a listing. With `wants_names`, so is each name below them that
+// could be examined.
+pub fn walk(all: [Source], wants_names: Bool, report: fn(Finding)) {
+  var linked = Linked(), open = OpenFolders { wants_names }
+  for source in all {
+    top = source.examine()
+    meet(source, "", top, edit linked, edit open, report)
+    if top.kind == :folder {
+      walk_below(source, edit linked, edit open, report) catch e { fail source.own_error(e) }
+    }
+
+    open.close_all(source, report)
+  }
+
+  for _, item in linked { report(:item(item)) }
+  report(:listing(Listing { folder: [], names: open.source_names, is_of_sources: true }))
 }
 
-fn walk_below(source: Path, edit open: OpenFolders, report: fn(Finding)) {
-  folder = io.Folder.open_to_read(source)
+fn walk_below(source: Source, edit linked: Linked, edit open: OpenFolders, report: fn(Finding)) {
+  folder = io.Folder.open_to_read(source.path)
   before_listing = file_details.metadata_of(folder)
-  var linked = Linked()
   file_trees.walk_in(folder, entry => {
     match entry.event {
       :found(_) => visit(source, entry, edit linked, edit open, report)
-      :failed(e) => report(:unreadable(file_trees.error_at(entry, e)))
+      :failed(e) => report(unreadable(source, entry, e))
       :leaving(found) => {
-        open.close(entry.relative_path, report)
-        leave(entry, found, report)
+        open.close(source, entry.relative_path, report)
+        leave(source, entry, found, report)
       }
     }
 
@@ -82,10 +100,12 @@ fn walk_below(source: Path, edit open: OpenFolders, report: fn(Finding)) {
   })
 
   if has_changed(before_listing, file_details.metadata_of(folder)) {
-    report(:unreadable(io.Error { path: ".", reason: :changed }))
+    report(:unreadable(io.Error { path: source.show(""), reason: :changed }))
   }
+}
 
-  for _, item in linked { report(:item(item)) }
+fn unreadable(source: Source, entry: file_trees.WalkEntry, reason: system.FsError) -> Finding {
+  :unreadable(source.error_below(file_trees.error_at(entry, reason)))
 }
 
 // A folder is listed just once, so the walk may miss whatever is renamed, moved or added after
@@ -95,13 +115,16 @@ fn has_changed(before: Metadata, now: Metadata) -> Bool {
   now.is_same_file(before) and (now.modified != before.modified or now.changed != before.changed)
 }
 
-fn leave(entry: file_trees.WalkEntry, before_listing: Metadata, report: fn(Finding)) {
+fn leave(
+  source: Source,
+  entry: file_trees.WalkEntry,
+  before_listing: Metadata,
+  report: fn(Finding),
+) {
   match FileInfo.stat(:below(entry.folder, entry.name), false) {
-    :ok(now) => if has_changed(before_listing, now) {
-      report(:unreadable(file_trees.error_at(entry, :changed)))
-    }
+    :ok(now) => if has_changed(before_listing, now) { report(unreadable(source, entry, :changed)) }
     :failed(:missing) => {}  // That's a change to the folder above.
-    :failed(e) => report(:unreadable(file_trees.error_at(entry, e)))
+    :failed(e) => report(unreadable(source, entry, e))
   }
 }
 
@@ -112,7 +135,7 @@ spec fn names_met(linked: Linked, seen: Metadata) -> Int {
 }
 
 fn visit(
-  source: Path,
+  source: Source,
   entry: file_trees.WalkEntry,
   edit linked: Linked,
   edit open: OpenFolders,
@@ -132,41 +155,60 @@ fn visit(
     }
   }
 
-  found = file_trees.metadata_of(entry) catch e { return report(:unreadable(e)) }
-  metadata = found else return  // It's gone, and its folder will be reported as changed.
+  found = file_trees.metadata_of(entry) catch e {
+    return report(:unreadable(source.error_below(e)))
+  }
 
+  metadata = found else return  // It's gone, and its folder will be reported as changed.
+  meet(source, entry.relative_path, metadata, edit linked, edit open, report)
+}
+
+// Counts one name. `below` is its path from the source, which is empty for the source itself.
+fn meet(
+  source: Source,
+  below: [u8],
+  metadata: Metadata,
+  edit linked: Linked,
+  edit open: OpenFolders,
+  report: fn(Finding),
+) {
   identity = (metadata.device, metadata.inode)
   has_links = metadata.kind != :folder and metadata.links > 1
   if has_links and edit linked.get(identity) is some(item) {
     item.names += 1
-    item.name_bytes += entry.name.size
-    open.add(entry.relative_path, metadata, item)
+    if below.is_empty() {
+      item.source_names += 1
+      item.source_name_bytes += source.name().size
+    } else {
+      item.name_bytes += names.last_part(below).size
+    }
+
+    open.add(source, below, metadata, item)
   } else {
-    item = describe(source, entry.relative_path, metadata, report)
-    open.add(entry.relative_path, metadata, item)
+    item = describe(source, below, metadata, report)
+    open.add(source, below, metadata, item)
     if has_links { linked[identity] = item } else { report(:item(item)) }
   }
 }
 
-// `below` is the path from the source, which is empty for the source itself.
-fn describe(source: Path, below: [u8], metadata: Metadata, report: fn(Finding)) -> Item {
+fn describe(source: Source, below: [u8], metadata: Metadata, report: fn(Finding)) -> Item {
   // The system is asked for this name's attributes, and the item has just those.
   claim Attributes.list.calls.size == 1
   claim before Attributes.list(asked_source, asked_below) {
-    asked_source == system.raw_name_bytes(source.display()) and asked_below == below
+    asked_source == system.raw_name_bytes(source.path.display()) and asked_below == below
   }
 
   claim every Attributes.list returned listed { result.attributes == listed }
 
-  path: Text = if below.is_empty() { "." } else { system.decode_file_name(below) }
-  attributes = Attributes.list(system.raw_name_bytes(source.display()), below) catch e {
+  path = source.show(below)
+  attributes = Attributes.list(system.raw_name_bytes(source.path.display()), below) catch e {
     report(:attributes_unreadable(path, e.message))
     List<Attribute>()
   }
 
   kind: Kind = match metadata.kind {
     :file | :unknown => {
-      mapping = holes.map_file(source, below, metadata)
+      mapping = holes.map_file(source.path, below, metadata)
       if mapping.problem is some(problem) { report(:unmapped(path, problem)) }
       :file(take mapping.map)
     }
@@ -181,7 +223,8 @@ fn describe(source: Path, below: [u8], metadata: Metadata, report: fn(Finding)) 
     on_disk: i128(metadata.blocks) * stat_block_bytes,
     source_block_size: metadata.block_size.clamp(stat_block_bytes, usual_block_bytes),
     source_names: Int(below.is_empty()),
-    name_bytes: (below.cut_last('/').1 else below).size,
+    source_name_bytes: if below.is_empty() { source.name().size } else { 0 },
+    name_bytes: names.last_part(below).size,
     attributes,
   }
 }

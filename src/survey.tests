@@ -5,15 +5,21 @@ import ./samples { FakeAttributes, attribute }
 
 with Fs, Disk, FileInfo, FileControl = FakeDisk.new(), Attributes = FakeAttributes {}
 
-// Returns one line for each finding.
-fn findings(source: Path) -> List<Text> {
+fn alone(path: Path) -> List<Source> { [Source { path }] }
+
+fn findings(source: Path) -> List<Text> { findings_in(alone(source)) }
+
+// Returns one line for each finding, but for the listing of the sources.
+fn findings_in(all: [Source]) -> List<Text> {
   var lines = List<Text>()
-  walk(source, false, finding => lines.push(match finding {
-    :item(item) => "{item.path}: {kind_text(item.kind)} x{item.names}, {item.name_bytes}"
-    :unmapped(path, problem) | :attributes_unreadable(path, problem) => "{path}: {problem}"
-    :unreadable(e) => "{e}"
-    :listing(_) => panic("no names are wanted")
-  }))
+  walk(all, false, finding => match finding {
+    :item(item) =>
+      lines.push("{item.path}: {kind_text(item.kind)} x{item.names}, {item.name_bytes}")
+    :unmapped(path, problem) | :attributes_unreadable(path, problem) =>
+      lines.push("{path}: {problem}")
+    :unreadable(e) => lines.push("{e}")
+    :listing(listing) => { expect listing.is_of_sources }
+  })
 
   lines
 }
@@ -81,7 +87,7 @@ test "each kind of thing has its own attributes, or is reported and still counte
   below = each("", "link", "pipe", "sub", "sub/file")
   path = if below == "" { "." } else { below }
   Attributes.by_path[below] = [attribute("user.a", 300)]
-  walk("top", false, finding => if finding is :item(item) {
+  walk(alone("top"), false, finding => if finding is :item(item) {
     expect item.attributes == if item.path == path { [attribute("user.a", 300)] } else { [] }
   })
 
@@ -125,7 +131,7 @@ test "files on different disks aren't hard links, though they share an inode num
 test "a file that's removed before it's examined is left out, and its folder is reported" {
   for path in ["top/sub/a", "top/sub/b", "top/sub/c"] { Fs.write_file(path, "x") }
   var paths = List<Text>(), unreadable = List<io.Error>()
-  walk("top", false, finding => match finding {
+  walk(alone("top"), false, finding => match finding {
     :item(item) => {
       if item.path == "sub/a" {
         io.remove("top/sub/b") catch _ { panic("it's there") }
@@ -134,7 +140,7 @@ test "a file that's removed before it's examined is left out, and its folder is 
       paths.push(item.path)
     }
     :unreadable(e) => unreadable.push(e)
-    :listing(_) => panic("no names are wanted")
+    :listing(listing) => { expect listing.is_of_sources }
     :unmapped(_, _) => panic("nothing is sparse")
     :attributes_unreadable(_, _) => panic("no attributes are denied")
   })
@@ -147,13 +153,13 @@ test "a file that's removed before it's examined is left out, and its folder is 
 // of the files that it found, and what it said that it couldn't read.
 fn walk_while_moving(when: Str, from: Str, to: Str) -> (Set<Int>, List<Text>) {
   var found = Set<Int>(), unreadable = List<Text>()
-  walk("top", false, finding => match finding {
+  walk(alone("top"), false, finding => match finding {
     :item(item) => {
       if item.kind is :file(map) { found.add(map.size) }
       if item.path == when { move(from, to) }
     }
     :unreadable(e) => unreadable.push("{e}")
-    :listing(_) => panic("no names are wanted")
+    :listing(listing) => { expect listing.is_of_sources }
     :unmapped(_, _) => panic("nothing is sparse")
     :attributes_unreadable(_, _) => panic("no attributes are denied")
   })
@@ -198,7 +204,9 @@ test "whichever call fails, the walk either finds everything or says that it did
   loop {
     Fs.failing_calls = [calls_before]
     var is_partial = false
-    walk("top", false, finding => if finding is :unreadable(_) { is_partial = true }) catch _ {
+    walk(alone("top"), false, finding => if finding is :unreadable(_) {
+      is_partial = true
+    }) catch _ {
       is_partial = true
     }
 
@@ -220,7 +228,7 @@ test "each name is in its own folder's listing, with its file's attributes" {
   Attributes.by_path["a"] = [attribute("user.a", 300)]
 
   var lines = List<Text>()
-  walk("top", true, finding => if finding is :listing(listing) {
+  walk(alone("top"), true, finding => if finding is :listing(listing) {
     shown =
       listing.names.map(name => "{name.path.utf8_lossy()} {name.kind.name} {name.attribute_bytes}")
     lines.push("{listing.folder.utf8_lossy()}/: {shown.join(", ")}")
@@ -229,6 +237,36 @@ test "each name is in its own folder's listing, with its file's attributes" {
   expect lines == [
     "sub/deep/: b file 0",
     "sub/: again file 320, deep folder 0, z file 0",
-    "/:  folder 0, a file 320, sub folder 0, tube pipe 0",
+    "/: a file 320, sub folder 0, tube pipe 0",
+    "/:  folder 0",
   ]
+}
+
+fn several(paths: [Path]) -> List<Source> {
+  paths.map(path => Source { path, shown: system.raw_name_bytes(path.display()) })
+}
+
+test "hard links are matched across sources, and a source may be one of them" {
+  Fs.write_file("b/first", "hello")
+  Fs.write_file("c/other", "x")
+  file_details.make_hard_link("b/first", "a")
+  file_details.make_hard_link("b/first", "c/second")
+  file_details.make_hard_link("b/first", "dd")
+  all = several(["a", "b", "c", "dd"])
+  expect findings_in(all)
+    == ["b: folder x1, 0", "c: folder x1, 0", "c/other: file 1/1 x1, 5", "a: file 5/5 x4, 11"]
+  walk(all, false, finding => if finding is :item(item) and item.path == "a" {
+    expect item.source_names == 2 and item.source_name_bytes == 3
+  })
+}
+
+test "one of several sources that changes is named, as is a folder in it" {
+  for path in ["notes", "top/sub/a"] { Fs.write_file(path, "x") }
+  var changed = List<Text>()
+  walk(several(["notes", "top"]), false, finding => {
+    if finding is :item(item) and item.path == "top/sub/a" { move("sub/a", "a") }
+    if finding is :unreadable(e) { changed.push(e.path) }
+  })
+
+  expect changed == ["top/sub", "top"]
 }

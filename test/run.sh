@@ -52,7 +52,7 @@ expect_exit 2 "$PROGRAM" missing --free 1G
 expect_text err 'no such file or folder'
 
 expect_exit 0 "$PROGRAM" --help
-expect_text out usage
+expect_text out 'usage: willitfit [options] SOURCE...'
 
 # A forecast that nobody could read isn't a yes.
 expect_exit 2 sh -c '"$PROGRAM" tree --free 1G > /dev/full'
