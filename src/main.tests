@@ -1,4 +1,5 @@
 // These tests run the real main on a simulated machine.
+import file_details
 import server/scenarios { CommandResult, main_host, run_command }
 import ./samples { FakeAttributes, FakeDisks, figures_of_stick, mounts }
 
@@ -358,5 +359,30 @@ test "on standard error, a path begins with its source" with scenarios {
 
     stderr = "willitfit: \"gone\": no such file or folder\n"
     expect run_command("a gone/ b --free 1G") == CommandResult { exit_code: 2, stderr }
+  })
+}
+
+test "if one of several sources can't be read, there's no forecast for the rest" with scenarios {
+  (typed, mode) = each(("notes", 0o200), ("b", 0), ("b/", 0o300), ("b", 0o600))
+  arguments = each("{typed} a", "a {typed} home", "a {typed}")
+  path = typed.trim_suffix("/")
+  with_sources(() => {
+    main_host().edit_disk(disk => {
+      with Fs, system.Disk, FileInfo, FileControl = edit disk {
+        file_details.chmod("./{path}", mode) catch e { panic("it's there: {e}") }
+      }
+    })
+
+    stderr = "willitfit: \"{path}\": access is denied\n"
+    expect run_command("{arguments} --free 1G") == CommandResult { exit_code: 2, stderr }
+  })
+}
+
+test "nor is there if its attributes can't be, unless it's alone" with scenarios {
+  attributes.Attributes.denied = [""]
+  with_sources(() => {
+    stderr = "willitfit: a: can't read its attributes: Permission denied\n"
+    expect run_command("a b --free 1G") == CommandResult { exit_code: 2, stderr }
+    expect run_command("a --free 1G").exit_code == 3
   })
 }

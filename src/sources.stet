@@ -3,7 +3,7 @@ import cli
 import file_details
 import io
 import system
-import unix { Metadata }
+import unix { FileInfo, Metadata }
 import ./names
 
 // `shown` is what was typed, less any slashes at the end. It's empty for a lone source, whose copy
@@ -45,7 +45,22 @@ pub fn Source.name(self) -> [u8] { names.last_part(@shown) }
 // A source that's a link is followed.
 pub fn Source.examine(self) -> Metadata {
   found = file_details.metadata(@path, true) catch e { fail @own_error(e) }
-  found else fail @own_error(io.error(@path, :missing))
+  metadata = found else fail @own_error(io.error(@path, :missing))
+
+  // The walk wouldn't fail for these. It opens few files, and can list a folder that it can't
+  // enter.
+  if not @is_alone() {
+    if metadata.kind is :file | :folder { @check_access(:read) }
+    if metadata.kind == :folder { @check_access(:execute) }
+  }
+
+  metadata
+}
+
+fn Source.check_access(self, access: unix.Access) {
+  if FileInfo.check_access(@path, access) is :failed(reason) {
+    fail io.Error { path: @show(""), reason }
+  }
 }
 
 // `below` is the path from the source, which is empty for the source itself.

@@ -73,7 +73,9 @@ pub fn walk(all: [Source], wants_names: Bool, report: fn(Finding)) {
     top = source.examine()
     meet(source, "", top, edit linked, edit open, report)
     if top.kind == :folder {
-      walk_below(source, edit linked, edit open, report) catch e { fail source.own_error(e) }
+      walk_below(source, edit linked, edit open, report) catch io.Error(e) {
+        fail source.own_error(e)
+      }
     }
 
     open.close_all(source, report)
@@ -198,10 +200,15 @@ fn describe(source: Source, below: [u8], metadata: Metadata, report: fn(Finding)
     asked_source == system.raw_name_bytes(source.path.display()) and asked_below == below
   }
 
-  claim every Attributes.list returned listed { result.attributes == listed }
+  claim every Attributes.list returned listed { succeeds and result.attributes == listed }
+  claim fails == (Attributes.list failed _ and below.is_empty() and not source.is_alone())
 
   path = source.show(below)
   attributes = Attributes.list(system.raw_name_bytes(source.path.display()), below) catch e {
+    if below.is_empty() and not source.is_alone() {
+      fail sources.Unusable { source: path, problem: "can't read its attributes: {e.message}" }
+    }
+
     report(:attributes_unreadable(path, e.message))
     List<Attribute>()
   }

@@ -270,3 +270,21 @@ test "one of several sources that changes is named, as is a folder in it" {
 
   expect changed == ["top/sub", "top"]
 }
+
+test "whichever call fails, one of several sources is never just reported as unreadable" {
+  for path in ["a/x", "b/sub/y", "c"] { Fs.write_file(path, "x") }
+  all = several(["a", "b", "c"])
+  var named = Set<Text>(), calls_before = 0
+  while Fs.failing_calls.is_empty() {
+    Fs.failing_calls = [calls_before]
+    walk(all, false, finding => if finding is :unreadable(e) {
+      expect e.path is "a/x" | "b/sub" | "b/sub/y"
+    }) catch io.Error(e) {
+      named.add(e.path)
+    }
+
+    calls_before += 1
+  }
+
+  expect named.keys() == ["a", "b", "c"]
+}
