@@ -12,6 +12,7 @@ from trees import PAGE, SUBFOLDERS, is_on_ext4, make_tree
 METHODS = ["plain", "links", "sparse", "archive"]
 KEEP_HOLES, KEEP_LINKS = {"sparse", "archive"}, {"links", "archive"}
 BLOCK_SIZES = [512, 3000, PAGE, 65536, 1 << 20]
+WHOLE = ["tree"]
 EXIT_CODES = {"yes": 0, "unsure": 3, "no": 1}  # from best to worst
 
 
@@ -53,26 +54,36 @@ def data_bytes(file, pages, method, disk):
     return len(blocks) * block_size * copies(file, method)
 
 
-def symlinks():
-    paths = [f"{top}/{name}" for top, *lists in os.walk("tree") for name in sum(lists, [])]
-    return sorted(filter(os.path.islink, paths))
+def within(sources, paths):
+    """A path comes up once for each source that holds it."""
+    return [path for source in sources for path in paths if f"{path}/".startswith(f"{source}/")]
 
 
-def file_count(files, method):
-    return 1 + SUBFOLDERS + len(symlinks()) + sum(copies(file, method) for file, _ in files)
+def all_paths(sources):
+    below = [f"{top}/{name}" for top, *lists in os.walk("tree") for name in sum(lists, [])]
+    return within(sources, sorted(["tree", *below]))
 
 
-def verdict(files, method, options, least, most):
+def symlinks(sources=WHOLE):
+    return list(filter(os.path.islink, all_paths(sources)))
+
+
+def file_count(files, method, sources):
+    folders = sum(map(os.path.isdir, all_paths(sources)))
+    return folders + len(symlinks(sources)) + sum(copies(file, method) for file, _ in files)
+
+
+def verdict(files, method, options, sources, least, most):
     """Returns the answer, and the first reason for it."""
     needs_links = method in KEEP_LINKS and any(len(file.paths) > 1 for file, _ in files)
     if any(file.size > options.get("max-file-size", file.size) for file, _ in files):
         return "no", "a file is too large"
     if needs_links and options.get("no-hard-links"):
         return "no", "it needs hard links"
-    if symlinks() and options.get("no-symlinks"):
+    if symlinks(sources) and options.get("no-symlinks"):
         return "no", "it needs symbolic links"
-    if file_count(files, method) > options.get("max-files", float("inf")):
-        return "no", f"it makes too many files ({file_count(files, method)})"
+    if file_count(files, method, sources) > options.get("max-files", float("inf")):
+        return "no", f"it makes too many files ({file_count(files, method, sources)})"
     if least > options["free"]:
         return "no", f"{least - options['free']} short"
     if most > options["free"]:
@@ -80,7 +91,7 @@ def verdict(files, method, options, least, most):
     return "yes", f"{options['free'] - most} to spare"
 
 
-def check_list(out, title, scored, top):
+def check_list(out, title, scored, top, prefix):
     """`scored` has a score and a file for each that belongs in the list."""
     section = re.search(f"^{title}: (?:the top \\d+ of )?(\\d+) files?\n((?:.+\n)*)", out, re.M)
     assert (int(section[1]) if section else 0) == len(scored), out
@@ -89,15 +100,15 @@ def check_list(out, title, scored, top):
     # The walk meets names in this order.
     named = [(score, min(file.paths, key=lambda path: path.split("/"))) for score, file in scored]
     expected = sorted(named, key=lambda entry: (-entry[0], entry[1]))[:top]
-    assert [(int(row[0]), f"tree/{row[-1]}") for row in rows] == expected, out
+    assert [(int(row[0]), prefix + row[-1]) for row in rows] == expected, out
 
 
-def check(files, options):
-    """Returns each method's least and most need, and the exit code."""
+def check(files, options, sources=WHOLE):
+    """Returns each method's least and most need, the exit code, and each method's data."""
     flags = [f"--{name}" if it is True else f"--{name}={it}" for name, it in options.items()]
     if options.get("fs") in ("fat32", "exfat"):
         options = {**options, "no-holes": True, "no-hard-links": True, "no-symlinks": True}
-    command = [os.environ["PROGRAM"], "tree", "--bytes", *flags]
+    command = [os.environ["PROGRAM"], *sources, "--bytes", *flags]
     ran = subprocess.run(command, capture_output=True, text=True)
     rows = re.findall(r"^(\w+) .* (\d+) +(\d+) to (\d+) +(\w+): (.+)", ran.stdout, re.M)
     methods = [options["method"]] if "method" in options else METHODS
@@ -107,39 +118,64 @@ def check(files, options):
     for method, data, low, high, *said in rows:
         assert int(data) == sum(data_bytes(*each, method, options) for each in files), ran
         needs[method] = (int(data) + int(low), int(data) + int(high))
-        assert tuple(said) == verdict(files, method, options, *needs[method]), ran
+        assert tuple(said) == verdict(files, method, options, sources, *needs[method]), ran
 
     best = next(word for word in EXIT_CODES if any(row[-2] == word for row in rows))
     assert ran.returncode == EXIT_CODES[best], ran
 
     top, limit = options.get("top", 10), options.get("max-file-size", float("inf"))
     growths = [(data_bytes(f, pages, methods[0], options) - on_disk(f), f) for f, pages in files]
-    check_list(ran.stdout, r"Swelling under \w+", [each for each in growths if each[0] > 0], top)
+    swollen = [each for each in growths if each[0] > 0]
+    prefix = "tree/" if sources == WHOLE else ""
+    check_list(ran.stdout, r"Swelling under \w+", swollen, top, prefix)
     oversized = [(file.size, file) for file, _ in files if file.size > limit]
-    check_list(ran.stdout, "Above the size limit", oversized, top)
-    return needs, ran.returncode
+    check_list(ran.stdout, "Above the size limit", oversized, top, prefix)
+    return needs, ran.returncode, [int(row[1]) for row in rows]
 
 
-def draw_options(rng, files, **disk):
+def draw_options(rng, files, sources=WHOLE, **disk):
     """Draws each limit at the edge where an answer changes."""
     disk["block-size"] = rng.choice(BLOCK_SIZES)
     if rng.random() < 0.3:
         disk["no-holes"] = True
 
     method = rng.choice(METHODS)
-    needs, _ = check(files, {**disk, "free": 1 << 50})
-    largest = max(file.size for file, _ in files)
+    needs = check(files, {**disk, "free": 1 << 50}, sources)[0]
+    largest = max([1, *(file.size for file, _ in files)])
     extras = {
         "method": method,
         "top": rng.choice([0, 1, 3, 100]),
         "max-file-size": rng.choice([largest, largest - 1, PAGE]),
-        "max-files": file_count(files, method) - rng.choice([0, 1]),
+        "max-files": file_count(files, method, sources) - rng.choice([0, 1]),
         "no-hard-links": True,
         "no-symlinks": True,
     }
 
     chosen = {name: value for name, value in extras.items() if rng.random() < 0.35}
     return {**disk, "free": rng.choice(needs[method]) - rng.choice([0, 1]), **chosen}
+
+
+def as_copied(file, sources):
+    """cp only looks for other names of a file that has some. It copies any other each time."""
+    paths = within(sources, file.paths)
+    groups = [paths] if len(file.paths) > 1 else [[path] for path in paths]
+    return [file._replace(paths=group) for group in groups if group]
+
+
+def check_several(rng, files):
+    """Names more and more parts of the tree, which may share hard links or hold each other."""
+    folders = list(filter(os.path.isdir, all_paths(WHOLE)))
+    parts = folders + [path for file, _ in rng.sample(files, 5) for path in file.paths]
+    rng.shuffle(parts)
+    data_before = [0] * len(METHODS)
+    for count in range(2, len(parts) + 1):
+        sources = rng.sample(parts[:count], count)
+        named = [(copy, pages) for file, pages in files for copy in as_copied(file, sources)]
+        check(named, draw_options(rng, named, sources), sources)
+
+        data = check(named, {"block-size": PAGE, "free": 1 << 50, "top": 1000}, sources)[2]
+        assert all(before <= now for before, now in zip(data_before, data)), sources
+        data_before = data
 
 
 exit_codes, is_exact = set(), is_on_ext4()
@@ -151,6 +187,8 @@ for seed in range(4):
         assert check(files, {"block-size": block_size, "free": 1 << 50})[1] == 0
     for _ in range(25):
         exit_codes.add(check(files, draw_options(rng, files))[1])
+
+    check_several(rng, files)
 
     # Any one symbolic link is too many for a disk that has none, wherever it is.
     for link in rng.sample(symlinks(), SUBFOLDERS):

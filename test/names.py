@@ -10,7 +10,7 @@ import subprocess
 from trees import is_on_ext4
 
 PIECES = [*(piece.encode() for piece in [*"aAaAéÉß.- :\\\t", "SS", "ss", "😀"]), b"\x80", b"\xff"]
-REASONS = ["symbolic link", "special file", "bad name", "case clash", "large attributes"]
+REASONS = ["symbolic link", "special file", "bad name", "case clash", "same name"]
 
 
 def make_tree(rng):
@@ -46,22 +46,37 @@ def upper(name):
     return [char.upper() if len(char.upper()) == 1 else char for char in text]
 
 
-def reason(path, is_source, options):
+def reason(path, beside, options):
+    """`beside` has the other names that go in its folder, or is None for a lone source."""
     mode, is_fat = os.lstat(path).st_mode, options.get("fs") in ("fat32", "exfat")
-    folder, name = os.path.split(path)
+    name = os.path.basename(path)
     if stat.S_ISLNK(mode) and (is_fat or options.get("no-symlinks")):
         return "symbolic link"
     if is_fat and not stat.S_ISREG(mode) and not stat.S_ISDIR(mode):
         return "special file"
-    if is_fat and not is_source:
+    if is_fat and beside is not None:
         if re.search(r'[\ufffd\x00-\x1f"*:<>?\\|]|[. ]\Z', name.decode(errors="replace")):
             return "bad name"
-        if any(other != name and upper(other) == upper(name) for other in os.listdir(folder)):
+        if any(upper(other) == upper(name) for other in beside):
             return "case clash"
     if has_attributes and (options.get("fs"), options["block-size"]) == ("ext4", 1024):
         if "user.a" in os.listxattr(path, follow_symlinks=False):
-            return "large attributes" if len(os.getxattr(path, "user.a")) > 968 else None
-    return None
+            if len(os.getxattr(path, "user.a")) > 968:
+                return "large attributes"
+    return "same name" if name in (beside or []) else None
+
+
+def judge(source, others, paths, options):
+    """Yields each path in the source as it's shown, and why it's refused."""
+    for path in paths:
+        folder, name = os.path.split(path)
+        if path == source:
+            beside = list(map(os.path.basename, others)) or None
+        elif path.startswith(source + b"/"):
+            beside = [other for other in os.listdir(folder) if other != name]
+        else:
+            continue
+        yield path if others else os.path.relpath(path, source), reason(path, beside, options)
 
 
 def shown(path):
@@ -69,13 +84,13 @@ def shown(path):
     return path.decode(errors="replace").replace("\t", "\ufffd")
 
 
-def check(source, paths, options):
+def check(sources, paths, options):
     """Returns the reasons that came up."""
     flags = [f"--{name}" if it is True else f"--{name}={it}" for name, it in options.items()]
-    command = [os.environ["PROGRAM"], source, "--free=1P", "--method=plain", *flags]
+    command = [os.environ["PROGRAM"], *sources, "--free=1P", "--method=plain", *flags]
     ran = subprocess.run(command, capture_output=True, text=True, timeout=30)
 
-    judged = [(os.path.relpath(it, source), reason(it, it == source, options)) for it in paths]
+    judged = [each for it in sources for each in judge(it, set(sources) - {it}, paths, options)]
     refused = sorted((path, why) for path, why in judged if why)
     reasons = {why for _, why in refused}
     verdict = "no: some of it can't be stored" if refused else "yes: "
@@ -102,9 +117,9 @@ for seed in range(40):
         options = {"block-size": rng.choice([1024, 4096]), "top": rng.choice([0, 3, 100, 100])}
         options |= {"fs": fs} if fs else {}
         options |= {"no-symlinks": True} if rng.random() < 0.3 else {}
-        for source in (paths[0], rng.choice([path for path in paths if not os.path.islink(path)])):
-            below = [path for path in paths if (path + b"/").startswith(source + b"/")]
-            seen |= check(source, below, options)
+        parts = [path for path in paths if not os.path.islink(path)]
+        for sources in (parts[:1], [rng.choice(parts)], rng.sample(parts, min(len(parts), 6))):
+            seen |= check(sources, paths, options)
     shutil.rmtree("tree?")
 
-assert seen == set(REASONS if has_attributes else REASONS[:-1]), seen
+assert seen == set(REASONS + ["large attributes"] * has_attributes), seen

@@ -1,5 +1,5 @@
 #!/usr/bin/env python3
-"""Compares whole reports for named file systems with the ones that the owner gave."""
+"""Compares whole reports with the ones that the owner gave."""
 import os
 import subprocess
 import sys
@@ -8,7 +8,7 @@ import tempfile
 from trees import is_on_ext4
 
 
-def check(arguments, files, code, report):
+def check(arguments, files, code, report, error=None):
     with tempfile.TemporaryDirectory(dir=".") as folder:
         for path, text in files.items():
             os.makedirs(os.path.dirname(f"{folder}/{path}"), exist_ok=True)
@@ -16,7 +16,8 @@ def check(arguments, files, code, report):
                 file.write(text)
         command = [os.environ["PROGRAM"], *arguments.split()]
         ran = subprocess.run(command, cwd=folder, capture_output=True, text=True, timeout=30)
-    assert (ran.returncode, ran.stdout, ran.stderr) == (code, report, ""), ran
+    assert (ran.returncode, ran.stdout) == (code, report), ran
+    assert error in ran.stderr if error else ran.stderr == "", ran
 
 
 if not is_on_ext4():
@@ -134,3 +135,106 @@ Destination: xfs, 1000000 free, 2048-byte blocks, room for 2 files
 Method   Like   Holes  Links  Data    Overhead  Fits?
 archive  cp -a  kept   kept   4096  18 to 5656  no: it makes too many files (3)
 """)
+
+check(
+    "photos videos notes.txt --free 1000000 --bytes",
+    {"photos/a.jpg": "x", "photos/b.jpg": "x", "videos/c.mp4": "x", "notes.txt": "x", "other/d": "x"},
+    0,
+    """\
+Source:      4 files and 2 folders, taking 24576
+Destination: 1000000 free, 4096-byte blocks
+
+Method   Like       Holes   Links   Data     Overhead  Fits?
+plain    rsync -a   filled  split  16384  39 to 15536  yes: 968080 to spare
+links    rsync -aH  filled  kept   16384  39 to 15536  yes: 968080 to spare
+sparse   cp -r      kept    split  16384  39 to 15536  yes: 968080 to spare
+archive  cp -a      kept    kept   16384  39 to 15536  yes: 968080 to spare
+""")
+
+check(
+    "a b c --fs ext4 --free 9000 --method archive --bytes",
+    {"a/x": "x", "b/x": "x", "c/x": "x"},
+    1,
+    """\
+Source:      3 files and 3 folders, taking 24576
+Destination: ext4, 9000 free, 4096-byte blocks, files up to 17592186040320
+
+Method   Like   Holes  Links   Data     Overhead  Fits?
+archive  cp -a  kept   kept   12288  27 to 13296  no: 3315 short
+""")
+
+check(
+    "notes.txt --fs fat32 --free 98912 home/photos/ --method plain --bytes",
+    {"home/photos/a.jpg": "x", "home/other": "x", "notes.txt": "x"},
+    0,
+    """\
+Source:      2 files and 1 folder, taking 12288
+Destination: fat32, 98912 free, 32768-byte blocks, files up to 4294967295, no holes, no hard links, no symbolic links
+
+Method  Like      Holes   Links   Data     Overhead  Fits?
+plain   rsync -a  filled  split  65536  13 to 33376  yes: 0 to spare
+
+Swelling under plain: 2 files
+Growth  Here  There  Why            File
+ 28672  4096  32768  larger blocks  home/photos/a.jpg
+ 28672  4096  32768  larger blocks  notes.txt
+""")
+
+check(
+    "--fs exfat --free 10000000 --max-file-size 4 --method plain --top 2 --bytes v p",
+    {"v/a?": "hello", "v/b:": "x", "p/z*": "hello", "p/long": "longer"},
+    1,
+    """\
+Source:      4 files and 2 folders, taking 24576
+Destination: exfat, 10000000 free, 131072-byte blocks, files up to 4, no holes, no hard links, no symbolic links
+
+Method  Like      Holes   Links    Data      Overhead  Fits?
+plain   rsync -a  filled  split  524288  42 to 263248  no: a file is too large
+
+Above the size limit: the top 2 of 3 files
+Size  File
+   6  p/long
+   5  p/z*
+
+Can't be stored: the first 2 of 3 names
+Why       Name
+bad name  p/z*
+bad name  v/a?
+
+Swelling under plain: the top 2 of 4 files
+Growth  Here   There  Why            File
+126976  4096  131072  larger blocks  p/long
+126976  4096  131072  larger blocks  p/z*
+""")
+
+check(
+    "a b --free 1000000 --max-files 3 --method links --bytes",
+    {"a/x": "x", "b/y": "x"},
+    1,
+    """\
+Source:      2 files and 2 folders, taking 16384
+Destination: 1000000 free, 4096-byte blocks, room for 3 files
+
+Method  Like       Holes   Links  Data     Overhead  Fits?
+links   rsync -aH  filled  kept   8192  18 to 12960  no: it makes too many files (4)
+""")
+
+check(
+    "home/photos/ --fs fat32 --free 98912 --method plain --bytes",
+    {"home/photos/a.jpg": "x"},
+    0,
+    """\
+Source:      1 file and 1 folder, taking 8192
+Destination: fat32, 98912 free, 32768-byte blocks, files up to 4294967295, no holes, no hard links, no symbolic links
+
+Method  Like      Holes   Links   Data     Overhead  Fits?
+plain   rsync -a  filled  split  32768  13 to 33116  yes: 33028 to spare
+
+Swelling under plain: 1 file
+Growth  Here  There  Why            File
+ 28672  4096  32768  larger blocks  a.jpg
+""")
+
+check("a gone b --free 1G", {"a/x": "x", "b/y": "x"}, 2, "", error="gone")
+
+check("a b/c/.. --free 1G", {"a/x": "x", "b/c/y": "x"}, 2, "", error="b/c/..")
