@@ -1,5 +1,6 @@
 #!/usr/bin/env python3
 """Forecasts a tree with many files, and with one file in many pieces."""
+import glob
 import os
 import re
 import resource
@@ -28,3 +29,9 @@ data = {name: int(size) for name, size in re.findall(r"^(\w+) .* (\d+) +\d+ to "
 assert data["plain"] == (FOLDERS * FILES_EACH + 2) * FILE_SIZE, out
 assert data["archive"] == PIECES * 2 * PAGE, out
 assert "the top 1 of 50,001 files" in out and out.endswith("holes filled  pieces\n"), out
+
+# Each file may be a source, as after a shell's wildcard. Each folder has the same names.
+command = [os.environ["PROGRAM"], *glob.glob("tree/*/*"), "--free=1G", "--top=0"]
+ran = subprocess.run(command, capture_output=True, text=True, timeout=60)
+assert (ran.returncode, ran.stderr) == (1, ""), ran.stderr
+assert "Can't be stored: 50,000 names\n" in ran.stdout, ran.stdout

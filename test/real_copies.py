@@ -1,5 +1,6 @@
 #!/usr/bin/env python3
 """Checks forecasts for random trees against real copies and real ext4 images."""
+import glob
 import os
 import random
 import re
@@ -17,14 +18,14 @@ CP_OPTIONS = {
 }
 
 
-def ask(block_size, *options):
-    command = [os.environ["PROGRAM"], "tree", "--free=1P", "--bytes", f"--block-size={block_size}"]
-    return subprocess.run([*command, *options], capture_output=True, text=True)
+def ask(block_size, *options, sources=("tree",)):
+    command = [os.environ["PROGRAM"], "--free=1P", "--bytes", f"--block-size={block_size}"]
+    return subprocess.run([*command, *sources, *options], capture_output=True, text=True)
 
 
-def forecast(block_size, *options):
+def forecast(block_size, *options, sources=("tree",)):
     """Returns each method's data, low overhead and high overhead."""
-    ran = ask(block_size, *options)
+    ran = ask(block_size, *options, sources=sources)
     rows = re.findall(r"^(\w+) .* (\d+) +(\d+) to (\d+) +yes", ran.stdout, re.M)
     assert ran.returncode == 0 and len(rows) == 4, ran
     return {name: tuple(map(int, numbers)) for name, *numbers in rows}
@@ -43,6 +44,21 @@ def check_cp(*options):
         expect_in_range(f"cp for {method}", used, row)
         expect_in_range(f"cp for {method}, with --fs,", used, on_ext4[method])
         run("rm", "-r", "copy")
+
+
+def check_several():
+    """These sources share hard links, and some are inside others."""
+    def used_there():
+        return int(run("du", "-sB1", "there").split()[0])
+
+    sources = glob.glob("tree/*") + list(filter(os.path.isfile, glob.glob("tree/*/*")))
+    sources = sorted(path for path in sources if not os.path.islink(path))
+    for method, row in forecast(PAGE, "--fs=ext4", sources=sources).items():
+        os.mkdir("there")
+        empty = used_there()
+        run("cp", "--reflink=never", *CP_OPTIONS[method], *sources, "there")
+        expect_in_range(f"cp of several for {method}", used_there() - empty, row)
+        run("rm", "-r", "there")
 
 
 def free_in_image(block_size, *options):
@@ -192,6 +208,7 @@ for seed in range(4):
     # cp writes out a file that's all reserved, though Linux calls it one hole.
     run("fallocate", "-l", "8M", "tree/reserved")
     check_cp()
+    check_several()
     shutil.rmtree("tree")
 
 check_each_kind()

@@ -27,6 +27,8 @@ expect_exit 0 "$PROGRAM" tree --free 1.5M --method links
 expect_exit 1 "$PROGRAM" tree --free 1.5M --method plain
 expect_exit 1 "$PROGRAM" tree --free 1.5M --no-hard-links
 expect_text out 'no: it needs hard links'
+expect_exit 0 "$PROGRAM" tree/a tree/b --free 1.5M --method links
+expect_exit 1 "$PROGRAM" tree/a tree/b --free 1G --method links --no-hard-links
 
 # A FAT32 stick can't hold a symbolic link, even one that leads nowhere.
 fat32="--free 64GB --block-size 32K --max-file-size 4294967295 --no-holes --no-hard-links --no-symlinks"
@@ -34,6 +36,7 @@ mkdir photos
 echo x > photos/a
 ln -s photos shortcut
 expect_exit 0 "$PROGRAM" shortcut $fat32
+expect_exit 0 "$PROGRAM" shortcut tree/a $fat32
 for target in a nowhere; do
   ln -sf $target photos/link
   expect_exit 1 "$PROGRAM" photos $fat32

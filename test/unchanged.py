@@ -88,6 +88,7 @@ def ask_in_every_way():
     ask("link", "--free=1P", "--method=archive")
     ask("tree/hollow", "--free=1P")
     ask("tree", "--to=there")
+    ask("tree", "link", "tree/hollow", "tree/pipe", "--to=there")
     ask("tree", "--to=link", "--fs=fat32")
 
 
