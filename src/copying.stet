@@ -77,3 +77,9 @@ pub proof fn full_files_get_full_room(
   require item.kind is :file(map) and map == DataMap.full(size)
   claim method.data_bytes(item, block_size) >= size * method.copies(item)
 }
+
+// Another source may hold more names for a file. That never lowers its data.
+pub proof fn more_names_never_lower_data(method: Method, a: Item, b: Item, block_size: BlockSize) {
+  require a.kind == b.kind, a.names <= b.names
+  claim method.data_bytes(a, block_size) <= method.data_bytes(b, block_size)
+}

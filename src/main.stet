@@ -13,7 +13,7 @@ import ./plans { Answer, Destination, FileCount }
 import ./report
 import ./sizes { WrittenBlockSize, WrittenSize }
 import ./sources
-import ./survey
+import ./survey { Survey }
 
 type Files = List<cli.File> where it.size > 0
 
@@ -170,18 +170,29 @@ fn make_forecast(options: Options) -> Forecast {
       == result.items.size + result.listings.size + result.unmapped + result.unreadable
   }
 
+  // If a source can't be read, there's no forecast for the rest.
+  claim if sources.gather failed _ { fails }
+  claim if sources.Source.examine failed _ { fails }
+  claim if io.Folder.open_to_read failed _ { fails }
+
   // A file that can't be examined is never passed over in silence.
   claim if succeeds and file_trees.metadata_of failed _ { result.unreadable > 0 }
   claim if succeeds and attributes.Attributes.list failed _ { result.unreadable > 0 }
 
   disk: Disk? = if options.to is some(folder) { disks.examine(folder.path()) } else { none }
   var forecast = Forecast(options.destination(disk), options.method, options.top)
-  wants_names = names.may_refuse_any(forecast.destination)
-  survey.walk(
-    sources.gather(options.sources),
-    wants_names,
-    finding => record(edit forecast, finding),
-  )
+  var whole = Survey(names.may_refuse_any(forecast.destination))
+  for source in sources.gather(options.sources) {
+    invariant record.calls.size
+      == forecast.items.size + forecast.listings.size + forecast.unmapped + forecast.unreadable
+    invariant if file_trees.metadata_of failed _ { forecast.unreadable > 0 }
+    invariant if attributes.Attributes.list failed _ { forecast.unreadable > 0 }
+    invariant not sources.Source.examine failed _
+
+    whole.walk(source, finding => record(edit forecast, finding))
+  }
+
+  whole.finish(finding => record(edit forecast, finding))
   forecast
 }
 
@@ -203,7 +214,7 @@ fn main() -> u8 {
     result == if io.write_stdout returned _ { promised_code(made.answer()) } else { 2 }
   }
 
-  claim if make_forecast failed _ { result == 2 }
+  claim if make_forecast failed _ { result == 2 and io.write_stdout never called }
 
   options = cli.read<Options>("willitfit") catch e { return cli.report(e) }
   forecast = make_forecast(options) catch e {

@@ -16,7 +16,12 @@ pub data Name {
 // path that was typed. A lone source has none, since its copy may be given any name.
 pub data Listing { folder: List<u8>, names: List<Name>, is_of_sources: Bool = false }
 
-pub fn last_part(path: [u8]) -> [u8] { path.cut_last('/').1 else path }
+pub fn last_part(path: [u8]) -> [u8] {
+  claim path.ends_with(result) and not result.has('/')
+  claim result.size == path.size or path[path.size - result.size - 1] == '/'
+
+  path.cut_last('/').1 else path
+}
 
 fn Name.spelling(self) -> [u8] { last_part(@path) }
 

@@ -59,6 +59,27 @@ pub fn high(
   entries + (own_inode + extra + attribute_bytes(item.attributes, block_size)) * method.copies(item)
 }
 
+// A source's name adds to the high overhead as any other name does, and nothing to the low.
+pub proof fn source_names_only_add_to_high(
+  method: Method,
+  item: Item,
+  block_size: BlockSize,
+  inodes_take_space: Bool,
+) {
+  require item.source_name_bytes == 0, item.kind is not :symlink(_)
+
+  spec as_source = Item {
+    ..item,
+    source_names: item.names,
+    source_name_bytes: item.name_bytes,
+    name_bytes: 0,
+  }
+
+  claim low(method, as_source) == 0
+  claim high(method, as_source, block_size, inodes_take_space)
+    == high(method, item, block_size, inodes_take_space)
+}
+
 // Returns the space that one copy's attributes take outside its inode. Any method may be told to
 // keep them.
 fn attribute_bytes(attributes: [Attribute], block_size: BlockSize) -> i128 {

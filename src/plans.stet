@@ -112,6 +112,7 @@ pub spec fn Plan.has_added(self, before: Plan, item: Item) -> Bool {
 
 pub fn Plan.add(edit self, item: Item) {
   claim @has_added(old self, item)
+  claim @data >= old @data
 
   @data += @method.data_bytes(item, @destination.block_size)
   @low_overhead += overhead.low(@method, item)

@@ -15,6 +15,15 @@ pub data Unusable { source: Text, problem: Text }
 // Returns each source once, in the order that a walk of a folder above them would meet them. Fails
 // for the first of several that's no good, so that a typo doesn't wait for the others' walks.
 pub fn gather(files: [cli.File]) -> List<Source> {
+  // Each of several is examined, and none that's no good is passed over.
+  claim if succeeds and files.size > 1 {
+    every file in files {
+      any Source.examine(source) returned _ { identical(source.path, file.path()) }
+    }
+  }
+
+  claim fails == (one_of_several failed _ or Source.examine failed _)
+
   if files is [file] { return [Source { path: file.path() }] }
 
   var sources = List<Source>(), seen = Set<List<u8>>()
@@ -28,7 +37,9 @@ pub fn gather(files: [cli.File]) -> List<Source> {
   sources
 }
 
-pub fn one_of_several(path: Path, typed: Str) -> Source {
+fn one_of_several(path: Path, typed: Str) -> Source {
+  claim if succeeds { not result.is_alone() }
+
   shown = system.raw_name_bytes(typed.trim_end_chars("/"))
   if names.last_part(shown) is [] | ['.'] | ['.', '.'] {
     fail Unusable { source: typed, problem: "each of several sources needs a name of its own" }
@@ -44,11 +55,19 @@ pub fn Source.name(self) -> [u8] { names.last_part(@shown) }
 
 // A source that's a link is followed.
 pub fn Source.examine(self) -> Metadata {
+  claim if succeeds { file_details.metadata returned some(_) }
+  claim if FileInfo.check_access returned :failed(_) { fails }
+  claim if succeeds and not @is_alone() and result.kind is :file | :folder {
+    any FileInfo.check_access(path, access) returned _ {
+      identical(path, @path) and access == :read
+    }
+  }
+
   found = file_details.metadata(@path, true) catch e { fail @own_error(e) }
   metadata = found else fail @own_error(io.error(@path, :missing))
 
-  // The walk wouldn't fail for these. It opens few files, and can list a folder that it can't
-  // enter.
+  // The walk wouldn't fail for these, since it opens few files, and a folder that can't be entered
+  // may still be listed.
   if not @is_alone() {
     if metadata.kind is :file | :folder { @check_access(:read) }
     if metadata.kind == :folder { @check_access(:execute) }

@@ -64,25 +64,38 @@ fn OpenFolders.close_all(edit self, source: Source, report: fn(Finding)) {
   for folder in @names_by_path.keys() { @close(source, folder, report) }
 }
 
-// Fails only if a source itself can't be read. It may be a link, but no link below it is followed.
-// The sources are also reported in a listing. With `wants_names`, so is each name below them that
-// could be examined.
-pub fn walk(all: [Source], wants_names: Bool, report: fn(Finding)) {
-  var linked = Linked(), open = OpenFolders { wants_names }
-  for source in all {
-    top = source.examine()
-    meet(source, "", top, edit linked, edit open, report)
-    if top.kind == :folder {
-      walk_below(source, edit linked, edit open, report) catch io.Error(e) {
-        fail source.own_error(e)
-      }
-    }
+// What has to be kept from one source to the next.
+pub type Survey { linked: Linked, open: OpenFolders }
 
-    open.close_all(source, report)
+// With `wants_names`, each name below a source is also reported in a listing, if it was examined.
+pub fn Survey.new(wants_names: Bool) -> Survey {
+  Survey { linked: Linked(), open: OpenFolders { wants_names } }
+}
+
+// Reports what had to wait for the last source: the listing of the sources, and hard links.
+pub fn Survey.finish(self, report: fn(Finding)) {
+  report(:listing(Listing { folder: [], names: @open.source_names, is_of_sources: true }))
+  for _, item in @linked { report(:item(item)) }
+}
+
+// Fails only if `source` itself can't be read. It may be a link, but no link below it is followed.
+pub fn Survey.walk(edit self, source: Source, report: fn(Finding)) {
+  top = source.examine()
+  var problem: Text? = none
+  meet(source, "", top, edit @linked, edit @open, finding => match finding {
+    :attributes_unreadable(_, why) if not source.is_alone() => problem = why
+    else => report(finding)
+  })
+
+  if problem is some(why) {
+    fail sources.Unusable { source: source.show(""), problem: "can't read its attributes: {why}" }
   }
 
-  for _, item in linked { report(:item(item)) }
-  report(:listing(Listing { folder: [], names: open.source_names, is_of_sources: true }))
+  if top.kind == :folder {
+    walk_below(source, edit @linked, edit @open, report) catch e { fail source.own_error(e) }
+  }
+
+  @open.close_all(source, report)
 }
 
 fn walk_below(source: Source, edit linked: Linked, edit open: OpenFolders, report: fn(Finding)) {
@@ -174,6 +187,18 @@ fn meet(
   edit open: OpenFolders,
   report: fn(Finding),
 ) {
+  // A source is matched up as any other name is, and a file keeps the data that it was first given.
+  claim every key: (Int, Int) {
+    linked.get(key) == (old linked).get(key)
+      or (key == (metadata.device, metadata.inode) and may_have_other_names(metadata))
+  }
+
+  claim if may_have_other_names(metadata) {
+    names_met(linked, metadata) == names_met(old linked, metadata) + 1
+  }
+
+  claim every key, earlier in old linked { linked.get(key)?.kind == earlier.kind }
+
   identity = (metadata.device, metadata.inode)
   has_links = metadata.kind != :folder and metadata.links > 1
   if has_links and edit linked.get(identity) is some(item) {
@@ -200,15 +225,10 @@ fn describe(source: Source, below: [u8], metadata: Metadata, report: fn(Finding)
     asked_source == system.raw_name_bytes(source.path.display()) and asked_below == below
   }
 
-  claim every Attributes.list returned listed { succeeds and result.attributes == listed }
-  claim fails == (Attributes.list failed _ and below.is_empty() and not source.is_alone())
+  claim every Attributes.list returned listed { result.attributes == listed }
 
   path = source.show(below)
   attributes = Attributes.list(system.raw_name_bytes(source.path.display()), below) catch e {
-    if below.is_empty() and not source.is_alone() {
-      fail sources.Unusable { source: path, problem: "can't read its attributes: {e.message}" }
-    }
-
     report(:attributes_unreadable(path, e.message))
     List<Attribute>()
   }

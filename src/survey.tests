@@ -5,6 +5,12 @@ import ./samples { FakeAttributes, attribute }
 
 with Fs, Disk, FileInfo, FileControl = FakeDisk.new(), Attributes = FakeAttributes {}
 
+fn walk(all: [Source], wants_names: Bool, report: fn(Finding)) {
+  var whole = Survey(wants_names)
+  for source in all { whole.walk(source, report) }
+  whole.finish(report)
+}
+
 fn alone(path: Path) -> List<Source> { [Source { path }] }
 
 fn findings(source: Path) -> List<Text> { findings_in(alone(source)) }
