@@ -62,6 +62,7 @@
 - One of several sources can't be read if it's missing, if it's a file that I may not read or a
   folder that I can't list or enter, or if its own attributes can't be read. Anything unreadable
   below it, or a change to it during the walk, still gets a report.
+- If more than one source can't be read or has no name, only the first that's found is named.
 - With `--no-holes`, every method fills holes. With `--no-hard-links`, a method that keeps links
   fails if the tree has any.
 - On a disk without symbolic links, every method fails if there's one below the source, even a

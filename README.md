@@ -5,9 +5,15 @@ holes in sparse files, matches up hard links, and rounds the data out to the des
 The overhead allows for extended attributes. It runs on Linux, and only reads.
 
     out/willitfit photos --to /media/stick
+    out/willitfit photos videos notes.txt --to /media/stick
 
 `--to` reads the destination from the disk that holds that folder: the space that an ordinary user
 may fill, the block size, the free inodes and the file system.
+
+Several sources get one report, for a single copy of them all into a folder that's already there, as
+by `cp -a photos videos notes.txt /media/stick`. They may come before, between or after the options.
+Hard links are matched across them, and each path in the report begins with its source. A source's
+name there is the last part of its path, so it can't be the root, or end in `.` or `..`.
 
 Build it with `stet release -o out/willitfit`, which needs a C compiler. Keep
 out/willitfit.foreign beside the program.
@@ -50,7 +56,7 @@ If `--to` finds any other, such as ext3, NFS or FUSE, the answer is "unsure" at 
 Typed options replace what `--to` read, but none lifts a file system's own limits.
 
 A name that the destination can't store fails every method. It's listed under "Can't be stored",
-with the first of these that applies. The source itself is spared 3 and 4.
+with the first of these that applies. A lone source is spared 3 and 4.
 1. Symbolic link, on a disk without them.
 2. Special file: a pipe, socket or device, on fat32 or exfat.
 3. Bad name, on those two: it isn't UTF-8, has a character below U+0020 or one of `"*:<>?\|`, or
@@ -58,6 +64,7 @@ with the first of these that applies. The source itself is spared 3 and 4.
 4. Case clash, on those two: another name in its folder is the same once each character is put in
    its one-character upper case. So é clashes with É, but ß not with SS.
 5. Large attributes, on ext4: they pass one block or 4 KiB.
+6. Same name, on any disk: another source has it too, as with `2025/photos` and `2026/photos`.
 
 `--help` lists the options. G and GiB are powers of 1,024, and GB is a power of 1,000.
 
@@ -65,7 +72,7 @@ with the first of these that applies. The source itself is spared 3 and 4.
 |-|-|
 | 0 | Some method fits. To ask about the one that you'll use, pass `--method`. |
 | 1 | No method fits. |
-| 2 | There's no forecast: a bad option, a source that can't be read, a `--to` that's missing, read-only or no folder, or lost output. |
+| 2 | There's no forecast: a bad option, a source that can't be read, one of several that has no name, a `--to` that's missing, read-only or no folder, or lost output. |
 | 3 | Unsure: it depends on the overhead, or part of the tree is unreadable or was changing. |
 
 ## Limits
@@ -78,7 +85,12 @@ with the first of these that applies. The source itself is spared 3 and 4.
 - ext2 and ext3 aren't covered. Widely scattered data can take twice the forecast there.
 - Attributes get the space that they'd take on ext4 with its usual 256-byte inodes. With the old
   128-byte ones, even a short label takes a block. `ea_inode` is taken to be off.
-- Without `--to` or `--fs`, no name is refused, except for a link under `--no-symlinks`.
+- Without `--to` or `--fs`, no name is refused, except for a link under `--no-symlinks`, and
+  sources with the same name.
+- What's already in the destination's folder isn't looked at, so a source may clash with it or
+  replace it. If that folder is full, it may grow by a whole block for the sources' names, which is
+  more than they're allowed.
+- A source that's a symbolic link is followed, as by `cp -aH`. Plain `cp -a` copies the link.
 - A file system is judged by its type, and not by its settings, such as quotas or ext4's `casefold`
   and `bigalloc`.
 - Only the reasons above are looked for, so these can get "yes" though the copy would fail:
@@ -110,9 +122,18 @@ Finding them is only tested.
 - With `--to` and neither `--free` nor `--fs`, a "yes" is within the space that Linux gave as
   available, on a disk that isn't read-only and was taken for a known file system. Telling which one
   it is is only tested.
-- A name is refused exactly when one of the five reasons applies, and gets the first. So with a
-  "yes" on fat32 or exfat, no two names in a folder are the same in upper case. Gathering each
-  folder's names, making their paths, and adding up their attributes are only tested.
+- A name is refused exactly when one of the six reasons applies, and gets the first. So with a
+  "yes", no two sources have one name, and on fat32 or exfat no two names in a folder are the same
+  in upper case. Gathering each folder's names and the sources', making their paths, and adding up
+  their attributes are only tested.
+- Each of several sources is examined. If one is missing, or the system won't let it be read, or
+  it's a folder that can't be opened, there's no report and the exit code is 2. That the same goes
+  for one with no name, or that can't be entered or listed, or whose attributes can't be read, is
+  only tested.
+- One more file, or one more name for a file, never lowers any method's data. That one more source
+  only ever adds files and names is only tested.
+- A source's name adds as much to the high overhead as any other name, and nothing to the low.
+  Telling which names are sources is only tested.
 - A file above the size limit fails the plan, whatever the total.
 - With `--no-symlinks`, so does a symbolic link, under every method.
 - A file, folder or link gets just the attributes that were listed for it, and the high overhead has
@@ -136,7 +157,8 @@ Finding them is only tested.
 ## What's only tested
 - Walking the tree, so that each file is found and handed on once, reading the options, and the text
   of the report. Drawn real trees are compared with a model, for data, verdicts, lists and exit
-  codes. Another model judges trees with awkward names, links, pipes, sockets and attributes.
+  codes. Another model judges trees with awkward names, links, pipes, sockets and attributes. Both
+  also try several sources, in any order, that share hard links or hold each other.
 - Mapping holes, which is a short C file (src/holes.c). It runs inside the program with no sandbox,
   so the proofs assume that it behaves. At each of its opens, stats and seeks, a test makes the call
   fail, and resizes, replaces or removes the file.
@@ -160,6 +182,7 @@ Finding them is only tested.
 ## Speed and tests
 A million sparse files took 9 seconds and under 20 MB. A 400 GiB file in two million pieces took 2
 seconds and 120 MB. A million clashing names in one folder took 10 seconds and 175 MB for exfat.
+100,000 files, each named as a source, took 3 seconds and under 100 MB.
 
 The scripts in test/ need python3, a C compiler, findmnt and a file system with holes.
 test/real_copies.py also needs mke2fs. It, test/attributes.py and test/reports.py skip themselves
