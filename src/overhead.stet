@@ -63,19 +63,25 @@ pub fn high(
 pub proof fn source_names_only_add_to_high(
   method: Method,
   item: Item,
+  name_size: Size,
   block_size: BlockSize,
   inodes_take_space: Bool,
 ) {
-  require item.source_name_bytes == 0, item.kind is not :symlink(_)
+  require item.source_names < item.names, name_size <= item.name_bytes
+  require item.source_name_bytes + name_size <= Int.max_value()
 
   spec as_source = Item {
     ..item,
-    source_names: item.names,
-    source_name_bytes: item.name_bytes,
-    name_bytes: 0,
+    source_names: item.source_names + 1,
+    source_name_bytes: item.source_name_bytes + name_size,
+    name_bytes: item.name_bytes - name_size,
   }
 
-  claim low(method, as_source) == 0
+  claim low(method, as_source) == low(method, item) - (8 + name_size)
+  claim if item.names == 1 and item.name_bytes == name_size and item.kind is not :symlink(_) {
+    low(method, as_source) == 0
+  }
+
   claim high(method, as_source, block_size, inodes_take_space)
     == high(method, item, block_size, inodes_take_space)
 }
