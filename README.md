@@ -88,8 +88,8 @@ with the first of these that applies. A lone source is spared 3 and 4.
 - Without `--to` or `--fs`, no name is refused, except for a link under `--no-symlinks`, and
   sources with the same name.
 - What's already in the destination's folder isn't looked at, so a source may clash with it or
-  replace it. If that folder is full, it may grow by a whole block for the sources' names, which is
-  more than they're allowed.
+  replace it. If that folder is full, it may grow by two blocks or more for the sources' names,
+  which is more than they're allowed.
 - A source that's a symbolic link is followed, as by `cp -aH`. Plain `cp -a` copies the link.
 - A file system is judged by its type, and not by its settings, such as quotas or ext4's `casefold`
   and `bigalloc`.
@@ -102,51 +102,65 @@ with the first of these that applies. A lone source is spared 3 and 4.
 - Linux shows `trusted.` attributes only to root, so ask as the user who will make the copy.
 
 ## What's proved
-These hold for the files, regions and attributes that were found, and for a run that doesn't crash.
-Finding them is only tested.
-- With holes kept, a file takes exactly the destination blocks that its regions touch, each once.
+The proofs cover what's done with the files that were found, in a run that doesn't crash. Finding
+them is only tested: that every source you type is checked and walked, and that each name in it is
+passed on once, with the right path, kind, size, data regions and attributes.
+
+Space:
+- With holes kept, a file takes exactly the destination blocks that its data touches, each once.
   With holes filled, it takes its size rounded up to whole blocks.
 - A file is counted once if hard links are kept, and once for each name if they're split. No method
   gives it less room than its data. Two names are only taken for one file if they have the same
   device and inode number.
-- If a file takes at least 512 bytes less than its size, the system is asked for its regions, and
-  the file gets exactly those. If that fails, or no file could have them, it's counted as full. So
-  is every other file.
-- There's a plan for each method that was asked about, on the destination that the options describe.
-  Each starts empty, and they all hold the same files. What's typed replaces what `--to` read, and
-  the file system's limits in the table above always apply.
-- A method's verdict is "yes" exactly when its data and the high end of its overhead are within the
-  free space, none of the destination's limits is broken, no name is refused, nothing was reported
-  unreadable, and `--to` didn't leave the file system unknown. It's "no" exactly when a limit is
-  broken, a name is refused, or the data and the low end don't fit.
-- With `--to` and neither `--free` nor `--fs`, a "yes" is within the space that Linux gave as
-  available, on a disk that isn't read-only and was taken for a known file system. Telling which one
-  it is is only tested.
-- A name is refused exactly when one of the six reasons applies, and gets the first. So with a
-  "yes", no two sources have one name, and on fat32 or exfat no two names in a folder are the same
-  in upper case. Gathering each folder's names and the sources', making their paths, and adding up
-  their attributes are only tested.
-- Each of several sources is examined. If one is missing, or the system won't let it be read, or
-  it's a folder that can't be opened, there's no report and the exit code is 2. That the same goes
-  for one with no name, or that can't be entered or listed, or whose attributes can't be read, is
-  only tested.
+- Holes are only looked for in a file that takes at least 512 bytes less than its size, and they're
+  exactly those that Linux reports. Any other file is counted as full, and so is one whose holes
+  can't be mapped.
 - One more file, or one more name for a file, never lowers any method's data. That one more source
-  only ever adds files and names is only tested.
+  never does is only tested.
 - A source's name adds as much to the high overhead as any other name, and nothing to the low.
   Telling which names are sources is only tested.
-- A file above the size limit fails the plan, whatever the total.
-- With `--no-symlinks`, so does a symbolic link, under every method.
-- A file, folder or link gets just the attributes that were listed for it, and the high overhead has
-  room for their values in each copy. That it's enough for what ext4 adds to them is only tested.
-- If the system refuses to give a file's size or its attributes, the answer isn't "yes". That the
-  same goes for a folder that can't be read, or that changes while the walk is inside it, is only
-  tested.
-- A file's growth is its data there, less the space that it takes here, and no method makes that
-  more than plain does. Two lists are the top of the files that grow, and of those above the size
-  limit: highest first, with ties by path, and with none left out for a lower one. The third is the
-  first of the refused names, in byte order of path.
-- With good options, the exit code is that of the best verdict, or 2 if there's no forecast or the
+- The high overhead has room for the values of each copy's extended attributes. That it's enough for
+  a real disk, with or without attributes, is only tested.
+
+Answers:
+- Each method that you ask about is judged on the same files and the same destination. What you type
+  replaces what `--to` read, and the file system's limits in the table above always apply.
+- A method gets "no" exactly when one of these holds:
+  - Its data and the low end of its overhead are more than the free space.
+  - A file is above the size limit, whatever the total.
+  - It makes more files than there's room for. A file whose hard links are kept counts as one,
+    however many names it has. That can give a wrong "yes" on tmpfs and ext4 (see REVIEWS.md).
+  - It needs hard links or symbolic links, and the disk has none. A source that's itself a symbolic
+    link is followed, so it doesn't count as one.
+  - A name can't be stored.
+- Otherwise it gets "yes" if its data and the high end of its overhead fit, nothing was reported
+  unreadable, and `--to` didn't leave the file system unknown. Anything else is "unsure".
+- A name can't be stored exactly when one of the six reasons above applies, and it's given the first.
+  So with a "yes", no two sources have one name, and on fat32 or exfat no two names that are copied
+  into one folder are the same in upper case. Adding up the size of attributes is only tested.
+- With `--to` and neither `--free` nor `--fs`, a "yes" is within the space that Linux gave as
+  available, on a disk that isn't read-only and was taken for a known file system. Reading its type,
+  block size and free inodes is only tested.
+- With good options, the exit code is that of the best answer, or 2 if there's no forecast or the
   report was lost.
+
+What can't be read:
+- If one of several sources is missing, or Linux says that you may not read it, or it's a folder that
+  can't be opened, there's no report and the exit code is 2. A file isn't opened for this check, so
+  one that fails only then still gets a report. That there's no report for a source with no name, or
+  that can't be entered or listed, or whose attributes can't be read, is only tested.
+- If Linux refuses to give a file's size or its attributes, the answer isn't "yes". That the same
+  goes for a folder that can't be read, or that changes while the walk is inside it, is only tested.
+  A "yes" doesn't mean that you may read each file's contents.
+
+Lists:
+- A file's growth is its data there, less the space that it takes here. No method makes it grow more
+  than plain does.
+- "Swelling" has the files that grow most, and "Above the size limit" the largest that are over it.
+  Both put the highest first, with ties by path. "Can't be stored" has the first such names, in byte
+  order of path.
+
+Your files:
 - The Stet code only reads files, and runs no other program. That leaves out the C files.
 
 ## What's checked as it runs
