@@ -1,10 +1,7 @@
 # Notes
 
 ## Open questions about the spec
-- What should two sources with one name get, such as `2025/photos` and `2026/photos`? The ticket
-  doesn't say. `cp -a` merges such folders, and one's files silently replace the other's. So by
-  rule 10 the answer is "no" on every disk, even if the folders have no file in common. Both count
-  in full, and are listed under "Can't be stored" as "same name", or "case clash" on a FAT.
+None.
 
 ## Rules that must always hold
 1. If I'm told that a copy fits, its data and the high end of its overhead are within my free
@@ -55,6 +52,8 @@
   disks that are mounted in the tree are included.
 - With several sources, each one's name adds to the high overhead and not the low, and is judged
   like any other name in one folder. A lone source's name is neither counted nor judged.
+- Two sources with one name get "no" on every disk, even if they have no file in common. Both count
+  in full.
 - The order in which I type the sources doesn't change the report.
 - A source that's typed twice, apart from slashes at the end, counts once, as it does for `cp`. If
   it's spelled two ways, like `a` and `./a`, that's two sources with one name. A source that's

@@ -238,3 +238,20 @@ Growth  Here  There  Why            File
 check("a gone b --free 1G", {"a/x": "x", "b/y": "x"}, 2, "", error="gone")
 
 check("a b/c/.. --free 1G", {"a/x": "x", "b/c/y": "x"}, 2, "", error="b/c/..")
+
+check(
+    "2025/photos 2026/photos --free 1000000 --method archive --bytes",
+    {"2025/photos/a": "x", "2026/photos/b": "x"},
+    1,
+    """\
+Source:      2 files and 2 folders, taking 16384
+Destination: 1000000 free, 4096-byte blocks
+
+Method   Like   Holes  Links  Data     Overhead  Fits?
+archive  cp -a  kept   kept   8192  18 to 13000  no: some of it can't be stored
+
+Can't be stored: 2 names
+Why        Name
+same name  2025/photos
+same name  2026/photos
+""")
