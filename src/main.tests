@@ -386,3 +386,30 @@ test "nor is there if its attributes can't be, unless it's alone" with scenarios
     expect run_command("a --free 1G").exit_code == 3
   })
 }
+
+// "link" leads to `target`.
+fn with_link(target: Path, scene: fn()) {
+  with_sources(() => {
+    main_host().edit_disk(disk => {
+      with Fs, system.Disk, FileInfo, FileControl = edit disk {
+        file_details.make_symlink(target, "link") catch e { panic("its name is free: {e}") }
+      }
+    })
+
+    scene()
+  })
+}
+
+const not_followed = "willitfit: link: it's a symbolic link, and is not followed\n"
+
+test "a source that's a symbolic link doesn't fit on a disk without them" with scenarios {
+  typed = each("a link", "link", "link a link")
+  with_link(each<Path>("b", "notes", "nowhere"), () => {
+    ran = run_command("{typed} --fs exfat --free 10G")
+    expect ran.exit_code == 1 and ran.stdout.count("no: it needs symbolic links") == 4
+    expect ran.stderr == not_followed
+
+    on_ext4 = run_command("{typed} --fs ext4 --free 10G")
+    expect on_ext4.exit_code == 0 and on_ext4.stderr == not_followed
+  })
+}
