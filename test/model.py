@@ -7,7 +7,7 @@ import re
 import shutil
 import subprocess
 
-from trees import PAGE, SUBFOLDERS, is_on_ext4, make_tree
+from trees import NOT_FOLLOWED, PAGE, SUBFOLDERS, is_on_ext4, make_tree
 
 METHODS = ["plain", "links", "sparse", "archive"]
 KEEP_HOLES, KEEP_LINKS = {"sparse", "archive"}, {"links", "archive"}
@@ -112,7 +112,8 @@ def check(files, options, sources=WHOLE):
     ran = subprocess.run(command, capture_output=True, text=True)
     rows = re.findall(r"^(\w+) .* (\d+) +(\d+) to (\d+) +(\w+): (.+)", ran.stdout, re.M)
     methods = [options["method"]] if "method" in options else METHODS
-    assert [row[0] for row in rows] == methods and ran.stderr == "", ran
+    assert [row[0] for row in rows] == methods, ran
+    assert re.fullmatch(NOT_FOLLOWED * sum(map(os.path.islink, sources)), ran.stderr), ran
 
     needs = {}
     for method, data, low, high, *said in rows:
@@ -166,6 +167,7 @@ def check_several(rng, files):
     """Names more and more parts of the tree, which may share hard links or hold each other."""
     folders = list(filter(os.path.isdir, all_paths(WHOLE)))
     parts = folders + [path for file, _ in rng.sample(files, 5) for path in file.paths]
+    parts += rng.sample(symlinks(), 2)
     rng.shuffle(parts)
     data_before = [0] * len(METHODS)
     for count in range(2, len(parts) + 1):

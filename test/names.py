@@ -7,7 +7,7 @@ import shutil
 import stat
 import subprocess
 
-from trees import is_on_ext4
+from trees import NOT_FOLLOWED, is_on_ext4
 
 PIECES = [*(piece.encode() for piece in [*"aAaAéÉß.- :\\\t", "SS", "ss", "😀"]), b"\x80", b"\xff"]
 REASONS = ["symbolic link", "special file", "bad name", "case clash", "same name"]
@@ -27,7 +27,7 @@ def make_tree(rng):
         elif kind == "special":
             os.mknod(path, 0o600 | rng.choice([stat.S_IFIFO, stat.S_IFSOCK]))
         elif kind == "symlink":
-            os.symlink("nowhere", path)
+            os.symlink(os.path.abspath(rng.choice([b"nowhere", path, *folders, *others])), path)
         elif kind == "again" and others:
             os.link(rng.choice(others), path, follow_symlinks=False)
         else:
@@ -46,10 +46,14 @@ def upper(name):
     return [char.upper() if len(char.upper()) == 1 else char for char in text]
 
 
+def name_of(path):
+    return os.path.basename(path.rstrip(b"/"))
+
+
 def reason(path, beside, options):
     """`beside` has the other names that go in its folder, or is None for a lone source."""
     mode, is_fat = os.lstat(path).st_mode, options.get("fs") in ("fat32", "exfat")
-    name = os.path.basename(path)
+    name = name_of(path)
     if stat.S_ISLNK(mode) and (is_fat or options.get("no-symlinks")):
         return "symbolic link"
     if is_fat and not stat.S_ISREG(mode) and not stat.S_ISDIR(mode):
@@ -66,17 +70,15 @@ def reason(path, beside, options):
     return "same name" if name in (beside or []) else None
 
 
-def judge(source, others, paths, options):
+def judge(source, others, options):
     """Yields each path in the source as it's shown, and why it's refused."""
-    for path in paths:
-        folder, name = os.path.split(path)
-        if path == source:
-            beside = list(map(os.path.basename, others)) or None
-        elif path.startswith(source + b"/"):
-            beside = [other for other in os.listdir(folder) if other != name]
-        else:
-            continue
-        yield path if others else os.path.relpath(path, source), reason(path, beside, options)
+    waiting = [(source, list(map(name_of, others)) or None)]
+    for path, beside in waiting:
+        why = reason(path, beside, options)
+        yield path.rstrip(b"/") if others else os.path.relpath(path, source), why
+        if stat.S_ISDIR(os.lstat(path).st_mode):
+            inside = set(os.listdir(path))
+            waiting += [(os.path.join(path, name), inside - {name}) for name in inside]
 
 
 def shown(path):
@@ -84,19 +86,20 @@ def shown(path):
     return path.decode(errors="replace").replace("\t", "\ufffd")
 
 
-def check(sources, paths, options):
+def check(sources, options):
     """Returns the reasons that came up."""
     flags = [f"--{name}" if it is True else f"--{name}={it}" for name, it in options.items()]
     command = [os.environ["PROGRAM"], *sources, "--free=1P", "--method=plain", *flags]
     ran = subprocess.run(command, capture_output=True, text=True, timeout=30)
 
-    judged = [each for it in sources for each in judge(it, set(sources) - {it}, paths, options)]
-    refused = sorted((path, why) for path, why in judged if why)
+    judged = [each for it in sorted(sources) for each in judge(it, set(sources) - {it}, options)]
+    refused = sorted((each for each in judged if each[1]), key=lambda each: each[0])
     reasons = {why for _, why in refused}
     verdict = "no: some of it can't be stored" if refused else "yes: "
     if "symbolic link" in reasons:
         verdict = "no: it needs symbolic links"
-    assert (ran.returncode, ran.stderr) == (int(bool(refused)), "") and verdict in ran.stdout, ran
+    assert ran.returncode == int(bool(refused)) and verdict in ran.stdout, ran
+    assert re.fullmatch(NOT_FOLLOWED * sum(map(os.path.islink, sources)), ran.stderr), ran
 
     pattern = r"^Can't be stored: (?:the first \d+ of )?(\d+) names?\n((?:.+\n)*)"
     section = re.search(pattern, ran.stdout, re.M)
@@ -108,6 +111,14 @@ def check(sources, paths, options):
     return reasons
 
 
+def draw_sources(rng, paths):
+    """With a slash at its end, a link to a folder is that folder."""
+    followed = [path + b"/" for path in paths if os.path.islink(path) and os.path.isdir(path)]
+    parts = paths + followed
+    drawn = [parts[:1], [rng.choice(parts)], rng.sample(parts, min(len(parts), 6))]
+    return drawn + [rng.sample([path, path[:-1]], 2) for path in followed[:1]]
+
+
 seen, has_attributes = set(), is_on_ext4()
 for seed in range(40):
     print("seed", seed)
@@ -117,9 +128,8 @@ for seed in range(40):
         options = {"block-size": rng.choice([1024, 4096]), "top": rng.choice([0, 3, 100, 100])}
         options |= {"fs": fs} if fs else {}
         options |= {"no-symlinks": True} if rng.random() < 0.3 else {}
-        parts = [path for path in paths if not os.path.islink(path)]
-        for sources in (parts[:1], [rng.choice(parts)], rng.sample(parts, min(len(parts), 6))):
-            seen |= check(sources, paths, options)
+        for sources in draw_sources(rng, paths):
+            seen |= check(sources, options)
     shutil.rmtree("tree?")
 
 assert seen == set(REASONS + ["large attributes"] * has_attributes), seen

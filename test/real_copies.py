@@ -51,8 +51,10 @@ def check_several():
     def used_there():
         return int(run("du", "-sB1", "there").split()[0])
 
-    sources = glob.glob("tree/*") + list(filter(os.path.isfile, glob.glob("tree/*/*")))
-    sources = sorted(path for path in sources if not os.path.islink(path))
+    def is_no_folder(path):
+        return not os.path.isdir(path)
+
+    sources = sorted(glob.glob("tree/*") + list(filter(is_no_folder, glob.glob("tree/*/*"))))
     for method, row in forecast(PAGE, "--fs=ext4", sources=sources).items():
         os.mkdir("there")
         empty = used_there()
@@ -108,6 +110,13 @@ def check_each_kind():
     for size in (0, 1, PAGE):
         print("a source that's one file of", size)
         write("tree", size)
+        check_cp()
+        os.remove("tree")
+
+    write("empty", 0)
+    for target in ("original", "./" * 100 + "empty", "nowhere"):
+        print("a source that's a link to", target)
+        os.symlink(target, "tree")
         check_cp()
         os.remove("tree")
 

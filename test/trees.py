@@ -6,6 +6,7 @@ from collections import namedtuple
 
 PAGE = 4096
 SUBFOLDERS = 8  # There are as many symbolic links.
+NOT_FOLLOWED = "willitfit: .+: it's a symbolic link, and is not followed\n"  # a pattern
 
 File = namedtuple("File", "size written_pages paths")
 
