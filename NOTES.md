@@ -15,7 +15,7 @@ None.
 6. I'm never told that a tree fits if part of it couldn't be seen.
 7. Asking changes none of my files, nor their attributes, and writes nothing at the destination.
 8. If I'm told that a copy to ext4 fits, it fits with its extended attributes too.
-9. I'm never told that a tree with a symbolic link fits on a disk that I said has none.
+9. I'm never told that a symbolic link fits on a disk that has none, even if it's a source.
 10. I'm never told that a tree fits on a file system that can't store one of its names, or would
     take two of them for one, apart from the cases that README.md gives as limits.
 11. With `--to` alone, I'm never told "yes" for more than that disk has free, or for a file system
@@ -48,23 +48,24 @@ None.
 - `--max-files` counts folders and links as well, including each source itself.
 - Hard links are matched across all the sources, and those outside them don't count. A file with
   several names is listed under the first, going by each part of its path in turn.
-- A source may be a file. If it's a symbolic link it's followed, but no link below it is. Other
-  disks that are mounted in the tree are included.
+- A source may be a file or a symbolic link. With a slash at the end, it has to lead to a folder.
+  Other disks that are mounted in the tree are included.
 - With several sources, each one's name adds to the high overhead and not the low, and is judged
   like any other name in one folder. A lone source's name is neither counted nor judged.
 - Two sources with one name get "no" on every disk, even if they have no file in common. Both count
   in full.
 - The order in which I type the sources doesn't change the report.
 - A source that's typed twice, apart from slashes at the end, counts once, as it does for `cp`. If
-  it's spelled two ways, like `a` and `./a`, that's two sources with one name. A source that's
-  inside another is copied again, so it counts again.
+  it's spelled two ways, like `a` and `./a`, that's two sources with one name, and so are `link` and
+  `link/`, with the link listed first. A source that's inside another is copied again, so it counts
+  again.
 - One of several sources can't be read if it's missing, if it's a file that I may not read or a
   folder that I can't list or enter, or if its own attributes can't be read. Anything unreadable
   below it, or a change to it during the walk, still gets a report.
 - If more than one source can't be read or has no name, only the first that's found is named.
 - With `--no-holes`, every method fills holes. With `--no-hard-links`, a method that keeps links
   fails if the tree has any.
-- On a disk without symbolic links, every method fails if there's one below the source, even a
+- On a disk without symbolic links, every method fails if a source is one or holds one, even a
   dangling one. Each is listed under "Can't be stored", and still counts in the figures.
 - A "no" gives the first reason that applies: a file that's too large, hard links, symbolic links,
   another name that can't be stored, too many files, and then space.

@@ -15,6 +15,9 @@ by `cp -a photos videos notes.txt /media/stick`. They may come before, between o
 Hard links are matched across them, and each path in the report begins with its source. A source's
 name there is the last part of its path, so it can't be the root, or end in `.` or `..`.
 
+A source that's a symbolic link counts as the link, which is what `cp -a` copies, and is named on
+standard error. To follow one to its folder, type a slash at the end, as in `link/`.
+
 Build it with `stet release -o out/willitfit`, which needs a C compiler. Keep
 out/willitfit.foreign beside the program.
 
@@ -90,7 +93,6 @@ with the first of these that applies. A lone source is spared 3 and 4.
 - What's already in the destination's folder isn't looked at, so a source may clash with it or
   replace it. If that folder is full, it may grow by two blocks or more for the sources' names,
   which is more than they're allowed.
-- A source that's a symbolic link is followed, as by `cp -aH`. Plain `cp -a` copies the link.
 - A file system is judged by its type, and not by its settings, such as quotas or ext4's `casefold`
   and `bigalloc`.
 - Only the reasons above are looked for, so these can get "yes" though the copy would fail:
@@ -130,8 +132,8 @@ Answers:
   - A file is above the size limit, whatever the total.
   - It makes more files than there's room for. A file whose hard links are kept counts as one,
     however many names it has. That can give a wrong "yes" on tmpfs and ext4 (see REVIEWS.md).
-  - It needs hard links or symbolic links, and the disk has none. A source that's itself a symbolic
-    link is followed, so it doesn't count as one.
+  - It needs hard links or symbolic links, and the disk has none. That a source that's a link is
+    found as one is only tested.
   - A name can't be stored.
 - Otherwise it gets "yes" if its data and the high end of its overhead fit, nothing was reported
   unreadable, and `--to` didn't leave the file system unknown. Anything else is "unsure".

@@ -12,14 +12,14 @@
 #include <unistd.h>
 
 // Returns an errno, or 0 if the list is complete.
-static int list_at(const char *path, bool is_followed, AttributeList *attributes) {
+static int list_at(const char *path, AttributeList *attributes) {
   // No list is longer than this, so one that grows can't outrun a size that was asked for first.
   char names[XATTR_LIST_MAX];
-  ssize_t size = (is_followed ? listxattr : llistxattr)(path, names, sizeof names);
+  ssize_t size = llistxattr(path, names, sizeof names);
   if (size == -1) return errno == ENOTSUP ? 0 : errno;
 
   for (char *name = names; name < names + size; name += strlen(name) + 1) {
-    ssize_t value_bytes = (is_followed ? getxattr : lgetxattr)(path, name, NULL, 0);
+    ssize_t value_bytes = lgetxattr(path, name, NULL, 0);
     if (value_bytes == -1 && errno == ENODATA) continue;  // It has just been removed.
     if (value_bytes == -1) return errno;
 
@@ -30,11 +30,11 @@ static int list_at(const char *path, bool is_followed, AttributeList *attributes
 }
 
 static int list_below(const char *source, Bytes below, AttributeList *attributes) {
-  if (below.size == 0) return list_at(source, true, attributes);
+  if (below.size == 0) return list_at(source, attributes);
 
   char path[PATH_MAX];
   if (snprintf(path, sizeof path, "%s/%s", source, c_string(below)) < PATH_MAX) {
-    return list_at(path, false, attributes);
+    return list_at(path, attributes);
   }
 
   // These calls only take a path, so one that's too long has to start at an open folder.
@@ -42,7 +42,7 @@ static int list_below(const char *source, Bytes below, AttributeList *attributes
   if (place.folder == -1) return errno;
 
   snprintf(path, sizeof path, "/proc/self/fd/%d/%s", place.folder, place.name);
-  int problem = list_at(path, false, attributes);
+  int problem = list_at(path, attributes);
   close(place.folder);
   return problem;
 }

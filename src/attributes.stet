@@ -7,7 +7,7 @@ import glue
 pub data Attribute { name: List<u8>, value_bytes: Size }
 
 pub port Attributes {
-  // `below` is the path from `source`, or is empty for `source` itself. Only `source` is followed
-  // if it's a link. The list is empty on a disk that doesn't support attributes.
+  // `below` is the path from `source`, or is empty for `source` itself. A link has its own
+  // attributes, and not its target's. The list is empty on a disk that doesn't support them.
   list(source: [u8], below: [u8]) readonly -> List<Attribute> fails glue.LibraryError
 }

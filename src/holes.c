@@ -11,7 +11,7 @@
 #include <unistd.h>
 
 // O_NONBLOCK, so that a pipe that has just taken the file's name can't hang the open.
-static const int read_flags = O_RDONLY | O_NONBLOCK | O_NOCTTY | O_CLOEXEC;
+static const int read_flags = O_RDONLY | O_NONBLOCK | O_NOCTTY | O_CLOEXEC | O_NOFOLLOW;
 
 static bool is_same_file(const struct stat *now, Seen seen) {
   return S_ISREG(now->st_mode) && now->st_dev == (uint64_t)seen.device &&
@@ -38,8 +38,7 @@ static const char *list_regions(int fd, Place place, Seen seen, RegionList *regi
   }
 
   // This goes by name, since `fd` would still be the old file if another had replaced it.
-  int flags = place.is_followed ? 0 : AT_SYMLINK_NOFOLLOW;
-  if (fstatat(place.folder, place.name, &now, flags) != 0) return changed;
+  if (fstatat(place.folder, place.name, &now, AT_SYMLINK_NOFOLLOW) != 0) return changed;
   return is_same_file(&now, seen) ? NULL : changed;
 }
 
@@ -49,7 +48,7 @@ static StetOutcome holes_data_regions(Bytes source, Bytes below, Seen seen,
   if (place.folder == -1) return stet_fail("%s", strerror(errno));
 
   RegionList regions = {0};
-  int fd = openat(place.folder, place.name, read_flags | (place.is_followed ? 0 : O_NOFOLLOW));
+  int fd = openat(place.folder, place.name, read_flags);
   const char *problem = fd == -1 ? strerror(errno) : list_regions(fd, place, seen, &regions);
   if (fd != -1) close(fd);
   if (place.folder != AT_FDCWD) close(place.folder);

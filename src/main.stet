@@ -189,6 +189,10 @@ fn make_forecast(options: Options) -> Forecast {
     invariant if attributes.Attributes.list failed _ { forecast.unreadable > 0 }
     invariant not sources.Source.examine failed _
 
+    if source.kind == :link {
+      Log.line("willitfit: {source.path.display()}: it's a symbolic link, and is not followed")
+    }
+
     whole.walk(source, finding => record(edit forecast, finding))
   }
 

@@ -413,3 +413,18 @@ test "a source that's a symbolic link doesn't fit on a disk without them" with s
     expect on_ext4.exit_code == 0 and on_ext4.stderr == not_followed
   })
 }
+
+test "with a slash a link is followed, which makes another source with its name" with scenarios {
+  with_link("b", () => {
+    followed = run_command("a link/ link// --fs exfat --free 10G")
+    expect followed.exit_code == 0 and followed.stderr == ""
+    expect followed.stdout.contains("2 files and 2 folders")
+
+    both = run_command("link/ link --free 10G")
+    expect both.exit_code == 1 and both.stderr == not_followed
+    expect both.stdout.contains("same name  link\nsame name  link\n")
+
+    on_exfat = run_command("{each("link link/", "link/ link")} --fs exfat --free 10G")
+    expect on_exfat.stdout.contains("symbolic link  link\ncase clash     link\n")
+  })
+}

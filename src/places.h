@@ -8,17 +8,16 @@ static char *c_string(Bytes bytes) {
   return memcpy(stet_allocate(bytes.size + 1), bytes.data, bytes.size);
 }
 
-// A name in an open folder, or else the source's own path, which is followed if it's a link.
+// A name in an open folder, or else the source's own path.
 typedef struct {
   int folder;
   const char *name;
-  bool is_followed;
 } Place;
 
 // Opens one folder at a time, so that no link is followed and the path may be longer than PATH_MAX.
 // If that fails, `folder` is -1 and errno is set.
 static Place find_below(const char *source, Bytes below) {
-  if (below.size == 0) return (Place){AT_FDCWD, source, .is_followed = true};
+  if (below.size == 0) return (Place){AT_FDCWD, source};
 
   char *rest = c_string(below);
   int folder = open(source, O_PATH | O_DIRECTORY | O_CLOEXEC);
@@ -30,5 +29,5 @@ static Place find_below(const char *source, Bytes below) {
     folder = next;
   }
 
-  return (Place){folder, rest, .is_followed = false};
+  return (Place){folder, rest};
 }

@@ -2,21 +2,21 @@
 import cli
 import file_details
 import io
-import system
+import system { FileKind }
 import unix { FileInfo, Metadata }
 import ./names
 
 // `shown` is what was typed, less any slashes at the end. It's empty for a lone source, whose copy
-// may be given any name.
-pub data Source { path: Path, shown: List<u8> = [] }
+// may be given any name. `kind` is what it was when it was gathered.
+pub data Source { path: Path, shown: List<u8> = [], kind: FileKind = :unknown }
 
 pub data Unusable { source: Text, problem: Text }
 
 // Returns each source once, in the order that a walk of a folder above them would meet them. Fails
-// for the first of several that's no good, so that a typo doesn't wait for the others' walks.
+// for the first that's no good, so that a typo doesn't wait for the others' walks.
 pub fn gather(files: [cli.File]) -> List<Source> {
-  // Each of several is examined, and none that's no good is passed over.
-  claim if succeeds and files.size > 1 {
+  // Each is examined, and none that's no good is passed over.
+  claim if succeeds {
     every file in files {
       any Source.examine(source) returned _ { identical(source.path, file.path()) }
     }
@@ -24,16 +24,20 @@ pub fn gather(files: [cli.File]) -> List<Source> {
 
   claim fails == (one_of_several failed _ or Source.examine failed _)
 
-  if files is [file] { return [Source { path: file.path() }] }
-
-  var sources = List<Source>(), seen = Set<List<u8>>()
+  // "link" and "link/" are shown alike, so it takes their kinds to tell them apart.
+  var sources = List<Source>(), seen = Set<(List<u8>, FileKind)>()
   for file in files {
-    source = one_of_several(file.path(), file.text())
-    _ = source.examine()
-    if seen.add(source.shown) { sources.push(source) }
+    source = if files.size == 1 {
+      Source { path: file.path() }
+    } else {
+      one_of_several(file.path(), file.text())
+    }
+
+    kind = source.examine().kind
+    if seen.add((source.shown, kind)) { sources.push(Source { ..source, kind }) }
   }
 
-  sources.sort_by(source => source.shown.split('/').list())
+  sources.sort_by(source => (source.shown.split('/').list(), source.kind != :link))
   sources
 }
 
@@ -53,7 +57,7 @@ pub fn Source.is_alone(self) -> Bool { @shown.is_empty() }
 // Returns the name that its copy has to have.
 pub fn Source.name(self) -> [u8] { names.last_part(@shown) }
 
-// A source that's a link is followed.
+// As for cp -a, a source that's a link is only followed if it was typed with a slash at the end.
 pub fn Source.examine(self) -> Metadata {
   claim if succeeds { file_details.metadata returned some(_) }
   claim if FileInfo.check_access returned :failed(_) { fails }
@@ -63,7 +67,8 @@ pub fn Source.examine(self) -> Metadata {
     }
   }
 
-  found = file_details.metadata(@path, true) catch e { fail @own_error(e) }
+  is_followed = @path.display().ends_with("/")
+  found = file_details.metadata(@path, is_followed) catch e { fail @own_error(e) }
   metadata = found else fail @own_error(io.error(@path, :missing))
 
   // The walk wouldn't fail for these, since it opens few files, and a folder that can't be entered

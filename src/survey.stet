@@ -78,7 +78,7 @@ pub fn Survey.finish(self, report: fn(Finding)) {
   for _, item in @linked { report(:item(item)) }
 }
 
-// Fails only if `source` itself can't be read. It may be a link, but no link below it is followed.
+// Fails only if `source` itself can't be read. No link below it is followed.
 pub fn Survey.walk(edit self, source: Source, report: fn(Finding)) {
   top = source.examine()
   var problem: Text? = none

@@ -62,11 +62,12 @@ test "only the names inside the tree count" {
   expect findings("top") == [".: folder x1, 0", "a: file 5/5 x2, 6", "b: file 5/5 x1, 1"]
 }
 
-test "the source may be a file, or a link to a folder" {
+test "the source may be a file or a link, which only a slash follows" {
   Fs.write_file("top/a", "hello")
   file_details.make_symlink("/here/top", "link")
   expect findings("top/a") == [".: file 5/5 x1, 0"]
-  expect findings("link") == findings("top")
+  expect findings("link") == [".: symlink 9 x1, 0"]
+  expect findings("link/") == findings("top")
   expect findings("nowhere") fails io.Error { reason: :missing, .. }
 }
 

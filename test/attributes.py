@@ -8,7 +8,7 @@ import shutil
 import subprocess
 import sys
 
-from trees import PAGE, build_meddler, is_on_ext4, run
+from trees import NOT_FOLLOWED, PAGE, build_meddler, is_on_ext4, run
 
 LONG = b"x" * 300  # This takes a block.
 
@@ -20,7 +20,8 @@ def ask(source, *options, env=None):
 
 def high_overhead(source, env=None):
     ran = ask(source, "--free=1P", "--bytes", "--method=archive", env=env)
-    assert (ran.returncode, ran.stderr) == (0, ""), ran
+    assert ran.returncode == 0, ran
+    assert re.fullmatch(NOT_FOLLOWED * os.path.islink(source), ran.stderr), ran
     return int(re.search(r" to (\d+) +yes", ran.stdout)[1])
 
 
@@ -50,15 +51,16 @@ def check_file_server():
 
 
 def check_links():
-    """A link is followed if it's the source, and not otherwise."""
+    """A link is followed if it's typed with a slash at the end, and not otherwise."""
     os.mkdir("tree")
     os.mkdir("target")
     os.symlink("../target", "tree/link")
     os.symlink("nowhere", "tree/dangling")
-    before = {source: high_overhead(source) for source in ("tree", "tree/link")}
+    before = {source: high_overhead(source) for source in ("tree", "tree/link", "tree/link/")}
     os.setxattr("target", "user.a", LONG)
     assert high_overhead("tree") == before["tree"]
-    assert high_overhead("tree/link") == before["tree/link"] + PAGE
+    assert high_overhead("tree/link") == before["tree/link"]
+    assert high_overhead("tree/link/") == before["tree/link/"] + PAGE
     run("rm", "-r", "tree", "target")
 
 
@@ -97,7 +99,7 @@ def check_failures():
     whole = high_overhead("deep", meddling(0))
     with open("calls") as file:
         calls = file.read().split()
-    assert set(calls) == {"listxattr", "getxattr", "llistxattr", "lgetxattr", "open", "openat"}
+    assert set(calls) == {"llistxattr", "lgetxattr", "open", "openat"}
 
     for at, call in enumerate(calls):
         for code in (errno.EACCES, errno.EIO):

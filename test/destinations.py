@@ -73,7 +73,7 @@ expect_refusal(ask("tree", ".", at=1, errno=errno.EIO), os.strerror(errno.EIO))
 expect_refusal(ask("tree", ".", at=1, read_only=1), "it's mounted read-only")
 assert destination(ask("tree", ".", at=2, errno=errno.ENOSYS))[0] == UNKNOWN
 
-# A source that's a link is still followed when it lies in the destination's folder.
+# A link with a slash is still followed when it lies in the destination's folder.
 os.mkdir("there")
 os.symlink("../tree", "there/source")
-assert ask("there/source", "there").stdout.startswith("Source:      1 file and 1 folder")
+assert ask("there/source/", "there").stdout.startswith("Source:      1 file and 1 folder")

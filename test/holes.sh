@@ -45,10 +45,10 @@ expect_data $((400 << 30)) archive tree --no-holes
 # The three regions share the first block, and the last reaches into the second.
 expect_data $((2 << 20)) archive tree --block-size 1M
 
-# The source may be one file, or a link.
+# The source may be one file, or a link that's followed.
 ln -s tree link
 expect_data $((256 << 10)) archive tree/again
-expect_data $((256 << 10)) archive link
+expect_data $((256 << 10)) archive link/
 expect_data 0 archive probe
 
 # A name needn't be UTF-8, and a pipe isn't opened.

@@ -103,10 +103,6 @@ off_t lseek(int fd, off_t from, int whence) {
   return REAL(lseek)(fd, from, whence);
 }
 
-ssize_t listxattr(const char *path, char *names, size_t size) {
-  return IS_CHOSEN() && must_fail() ? -1 : REAL(listxattr)(path, names, size);
-}
-
 ssize_t llistxattr(const char *path, char *names, size_t size) {
   return IS_CHOSEN() && must_fail() ? -1 : REAL(llistxattr)(path, names, size);
 }

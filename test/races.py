@@ -90,10 +90,8 @@ def check(source):
         for what, command in RESIZES.items():
             expect_full(what, source, at, run=command)
         for what, command in REPLACEMENTS.items():
-            # A link that's given as the source is followed, and this one leads to the same file.
-            if not (source == FILE and "link" in what):
-                folder = None if source == FILE else "sub"
-                expect_full(what, source, at, changed_folder=folder, run=command)
+            folder = None if source == FILE else "sub"
+            expect_full(what, source, at, changed_folder=folder, run=command)
 
     # A file that has already changed isn't searched at all.
     assert forecast(source, 0, run=RESIZES["grown"])[2] == calls[: seeks[0]]

@@ -35,8 +35,10 @@ fat32="--free 64GB --block-size 32K --max-file-size 4294967295 --no-holes --no-h
 mkdir photos
 echo x > photos/a
 ln -s photos shortcut
-expect_exit 0 "$PROGRAM" shortcut $fat32
-expect_exit 0 "$PROGRAM" shortcut tree/a $fat32
+expect_exit 1 "$PROGRAM" shortcut $fat32
+expect_exit 1 "$PROGRAM" shortcut tree/a $fat32
+expect_exit 0 "$PROGRAM" shortcut/ $fat32
+expect_exit 0 "$PROGRAM" shortcut/ tree/a $fat32
 for target in a nowhere; do
   ln -sf $target photos/link
   expect_exit 1 "$PROGRAM" photos $fat32

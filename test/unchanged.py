@@ -5,11 +5,12 @@ import errno
 import hashlib
 import os
 import random
+import re
 import stat
 import struct
 import subprocess
 
-from trees import draw_attributes, is_on_ext4, make_tree, set_attributes
+from trees import NOT_FOLLOWED, draw_attributes, is_on_ext4, make_tree, set_attributes
 
 # inotify's events. A file that's opened for writing is reported, even if nothing is written.
 OPENED = 0x20
@@ -79,13 +80,14 @@ def contents(paths):
 
 def ask(source, *options):
     ran = subprocess.run([os.environ["PROGRAM"], source, *options], capture_output=True, timeout=30)
-    assert ran.stderr == b"" and ran.stdout.startswith(b"Source:"), ran
+    assert ran.stdout.startswith(b"Source:"), ran
+    assert re.fullmatch(NOT_FOLLOWED * ("link" in ran.args), ran.stderr.decode()), ran
 
 
 def ask_in_every_way():
     ask("tree", "--free=1P")
     ask("tree", "--free=0", "--no-holes", "--no-hard-links", "--max-file-size=1", "--max-files=1")
-    ask("link", "--free=1P", "--method=archive")
+    ask("link/", "--free=1P", "--method=archive")
     ask("tree/hollow", "--free=1P")
     ask("tree", "--to=there")
     ask("tree", "link", "tree/hollow", "tree/pipe", "--to=there")
