@@ -8,7 +8,7 @@ import shutil
 import subprocess
 import sys
 
-from trees import NOT_FOLLOWED, PAGE, build_meddler, is_on_ext4, run
+from trees import NOT_FOLLOWED, PAGE, acl, build_meddler, is_on_ext4, run
 
 LONG = b"x" * 300  # This takes a block.
 
@@ -48,6 +48,27 @@ def check_file_server():
         ran = ask("tree", "--free", "30M", "--method", "archive")
         assert (ran.returncode, ran.stderr) == (code, "") and verdict in ran.stdout, ran
     shutil.rmtree("tree")
+
+
+def check_shared_folder():
+    """These copies take 39.1 MiB where the answer is "unsure", and 19.6 MiB where it's "yes"."""
+    def expect(users, verdict):
+        os.setxattr("shared", "system.posix_acl_default", acl(users))
+        ran = ask("docs", "--to", "shared", "--free", "25M")
+        assert ran.stderr == "" and ran.stdout.count(verdict) == 4, ran
+
+    os.mkdir("docs")
+    os.mkdir("shared")
+    for number in range(5000):
+        with open(f"docs/{number}", "w") as file:
+            file.write("x")
+    expect(1, "yes: ")
+    expect(8, "unsure: it depends on the overhead")
+
+    for number in range(5000):
+        os.setxattr(f"docs/{number}", "user.md5", b"%032d" % number)
+    expect(1, "unsure: it depends on the overhead")
+    run("rm", "-r", "docs", "shared")
 
 
 def check_links():
@@ -120,6 +141,7 @@ if not is_on_ext4():
     sys.exit()
 
 check_file_server()
+check_shared_folder()
 check_links()
 check_odd_paths()
 check_failures()
