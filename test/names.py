@@ -7,7 +7,7 @@ import shutil
 import stat
 import subprocess
 
-from trees import NOT_FOLLOWED, is_on_ext4
+from trees import NOT_FOLLOWED, acl, is_on_ext4
 
 PIECES = [*(piece.encode() for piece in [*"aAaAéÉß.- :\\\t", "SS", "ss", "😀"]), b"\x80", b"\xff"]
 REASONS = ["symbolic link", "special file", "bad name", "case clash", "same name"]
@@ -34,10 +34,10 @@ def make_tree(rng):
             open(path, "w").close()
         (folders if kind == "folder" else others).append(path)
 
-    # These are on each side of what fits in a block of 1 KiB.
+    # These are on each side of what fits in a block of 1 KiB, with a short inherited list or none.
     for path in folders + list(filter(os.path.isfile, others)):
         if has_attributes and rng.random() < 0.3:
-            os.setxattr(path, "user.a", b"x" * rng.choice([968, 969]))
+            os.setxattr(path, "user.a", b"x" * rng.choice([892, 893, 968, 969]))
     return folders + others
 
 
@@ -48,6 +48,17 @@ def upper(name):
 
 def name_of(path):
     return os.path.basename(path.rstrip(b"/"))
+
+
+def attribute_bytes(path, mode, options):
+    """Returns what the copy's own attribute and its inherited lists take in an ext4 block."""
+    total = 0
+    if "user.a" in os.listxattr(path, follow_symlinks=False):
+        total += 20 + -(-len(os.getxattr(path, "user.a")) // 4) * 4
+    if "to" in options and not stat.S_ISLNK(mode):
+        one_list = 32 + len(os.getxattr(options["to"], "system.posix_acl_default"))
+        total += 2 * one_list if stat.S_ISDIR(mode) else one_list
+    return total
 
 
 def reason(path, beside, options):
@@ -64,9 +75,8 @@ def reason(path, beside, options):
         if any(upper(other) == upper(name) for other in beside):
             return "case clash"
     if has_attributes and (options.get("fs"), options["block-size"]) == ("ext4", 1024):
-        if "user.a" in os.listxattr(path, follow_symlinks=False):
-            if len(os.getxattr(path, "user.a")) > 968:
-                return "large attributes"
+        if attribute_bytes(path, mode, options) > 1024 - 36:
+            return "large attributes"
     return "same name" if name in (beside or []) else None
 
 
@@ -130,6 +140,13 @@ for seed in range(40):
         options |= {"no-symlinks": True} if rng.random() < 0.3 else {}
         for sources in draw_sources(rng, paths):
             seen |= check(sources, options)
+
+    # A block of 1 KiB holds two lists that name 53 users, or one that names 115.
+    if has_attributes:
+        os.makedirs("shared", exist_ok=True)
+        os.setxattr("shared", "system.posix_acl_default", acl(rng.choice([1, 53, 54, 115, 116])))
+        for sources in draw_sources(rng, paths):
+            check(sources, {"to": "shared", "fs": "ext4", "block-size": 1024, "top": 100})
     shutil.rmtree("tree?")
 
 assert seen == set(REASONS + ["large attributes"] * has_attributes), seen

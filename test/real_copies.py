@@ -36,14 +36,30 @@ def expect_in_range(what, used, row):
     assert data + low <= used <= data + high, f"{what} took {used}, but the forecast was {row}"
 
 
+def used_by_cp(method, options, copy="copy"):
+    run("cp", "--reflink=never", *CP_OPTIONS[method], *options, "tree", copy)
+    used = int(run("du", "-sB1", copy).split()[0])
+    run("rm", "-r", copy)
+    return used
+
+
 def check_cp(*options):
     on_ext4 = forecast(PAGE, "--fs=ext4")
     for method, row in forecast(PAGE).items():
-        run("cp", "--reflink=never", *CP_OPTIONS[method], *options, "tree", "copy")
-        used = int(run("du", "-sB1", "copy").split()[0])
+        used = used_by_cp(method, options)
         expect_in_range(f"cp for {method}", used, row)
         expect_in_range(f"cp for {method}, with --fs,", used, on_ext4[method])
-        run("rm", "-r", "copy")
+
+
+def check_cp_to_shared(users):
+    """The copy goes in a folder whose default access control list names that many users."""
+    os.mkdir("shared")
+    set_attributes("shared", {"system.posix_acl_default": acl(users)})
+    for method, row in forecast(PAGE, "--to=shared").items():
+        for options in ([], ["--preserve=xattr"]):
+            used = used_by_cp(method, options, "shared/copy")
+            expect_in_range(f"cp {options} for {method}, to a list of {users},", used, row)
+    os.rmdir("shared")
 
 
 def check_several():
@@ -138,12 +154,15 @@ def check_attributes():
         "pipes": os.mkfifo,
     }
 
-    def check(kind, attributes):
+    def make_many(kind, attributes):
         print(kind, "with", {name: len(value) for name, value in attributes.items()})
         os.makedirs("tree/many")
         for number in range(40):
             kinds[kind](f"tree/many/{number}")
             set_attributes(f"tree/many/{number}", attributes)
+
+    def check(kind, attributes):
+        make_many(kind, attributes)
         check_cp("--preserve=mode,xattr")
         check_images("-O", "ea_inode", block_sizes=(4096, 65536))
         try:
@@ -165,6 +184,15 @@ def check_attributes():
         make(kind)
         for _ in range(6):
             check(kind, draw_attributes(rng, kind))
+
+    # Inherited lists may pass what an inode holds by themselves, or only with a short label.
+    for kind in kinds:
+        label = {} if kind in ("symbolic links", "pipes") else {"user.a": b"x"}
+        for users in (1, 2, 7, rng.randint(8, 40)):
+            for attributes in ({}, label, draw_attributes(rng, kind)):
+                make_many(kind, attributes)
+                check_cp_to_shared(users)
+                shutil.rmtree("tree")
 
 
 def check_largest_attributes():
