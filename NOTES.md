@@ -22,6 +22,7 @@ None.
     that the program doesn't know.
 12. If a source that I named can't be read, I get no forecast for the rest.
 13. Naming one more source never lowers any method's data.
+14. With `--to`, a "yes" has room for the access control lists that the copy inherits there.
 
 ## Other rules
 - The destination has two file limits: the largest size of one file, and the number of files.
@@ -39,6 +40,8 @@ None.
 - The high overhead allows for extended attributes, access control lists included, once for each
   copy, under every method. They're free if they fit in the 88 bytes that a 256-byte ext4 inode has
   for them. Otherwise they take a block, or blocks for each value if they pass one block or 4 KiB.
+- The default list of the `--to` folder counts at the size that Linux gives for it, on top of any
+  list that a file already has, and whatever `--fs` says.
 - ext4 is taken to have `ea_inode` off, so it can't store attributes that pass one block or 4 KiB.
   They still count as above, with 1,024 bytes for each value's inode. Elsewhere only their space is
   judged.

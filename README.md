@@ -8,7 +8,9 @@ The overhead allows for extended attributes. It runs on Linux, and only reads.
     out/willitfit photos videos notes.txt --to /media/stick
 
 `--to` reads the destination from the disk that holds that folder: the space that an ordinary user
-may fill, the block size, the free inodes and the file system.
+may fill, the block size, the free inodes and the file system. If the folder has a default access
+control list, that counts as one more attribute of everything that's copied, in the high overhead
+and for "large attributes". A folder gets two, and a symbolic link none.
 
 Several sources get one report, for a single copy of them all into a folder that's already there, as
 by `cp -a photos videos notes.txt /media/stick`. They may come before, between or after the options.

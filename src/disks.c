@@ -9,6 +9,7 @@
 #include <string.h>
 #include <sys/stat.h>
 #include <sys/statvfs.h>
+#include <sys/xattr.h>
 #include <unistd.h>
 
 static U64OrNone mount_of(int fd) {
@@ -29,6 +30,12 @@ static StetOutcome disks_figures(Bytes folder, StetOutcome ok(Figures result)) {
   close(fd);
   if (problem) return stet_fail("%s", strerror(problem));
 
+  // This goes by path, since fgetxattr refuses O_PATH.
+  ssize_t list_bytes = getxattr(c_string(folder), "system.posix_acl_default", NULL, 0);
+  if (list_bytes == -1 && errno != ENODATA && errno != ENOTSUP) {
+    return stet_fail("can't read its default access control list: %s", strerror(errno));
+  }
+
   return ok((Figures){
       .block_size = disk.f_frsize,
       .available_blocks = disk.f_bavail,
@@ -36,5 +43,6 @@ static StetOutcome disks_figures(Bytes folder, StetOutcome ok(Figures result)) {
       .free_inodes = disk.f_favail,
       .is_read_only = disk.f_flag & ST_RDONLY,
       .mount = mount,
+      .default_acl_bytes = {.is_some = list_bytes != -1, .value = list_bytes},
   });
 }

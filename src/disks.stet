@@ -15,6 +15,7 @@ pub data Figures {
   free_inodes: u64,
   is_read_only: Bool,
   mount: u64?,
+  default_acl_bytes: Size? = none,  // the folder's default access control list, if it has one
 }
 
 pub port Disks {
@@ -22,12 +23,13 @@ pub port Disks {
   figures(folder: [u8]) readonly -> Figures fails glue.LibraryError
 }
 
-// Whatever is none isn't known.
+// Whatever is none isn't known, or isn't there.
 pub data Disk {
   file_system: FileSystem?,
   free: ByteCount,
   block_size: BlockSize?,
   max_files: FileCount?,
+  default_acl_bytes: Size? = none,
 }
 
 pub data Unusable { folder: Text, problem: Text }
@@ -54,6 +56,7 @@ pub fn examine(folder: Path) -> Disk {
     free: as_room(i128(as_room(figures.available_blocks)) * figures.block_size),
     block_size: BlockSize.of(figures.block_size),
     max_files: if figures.inodes > 0 { as_room(figures.free_inodes) } else { none },
+    default_acl_bytes: figures.default_acl_bytes,
   }
 }
 

@@ -68,6 +68,7 @@ fn Options.destination(self, disk: Disk?) -> Destination {
   claim result.has_unknown_file_system == (disk is not none and result.file_system is none)
   claim result.free == (@free?.bytes else disk?.free)
   claim result.max_files == (@max_files else disk?.max_files)
+  claim result.default_acl_bytes == disk?.default_acl_bytes
   claim result.block_size
     == (@block_size?.bytes else disk?.block_size else match result.file_system {
       some(:fat32) => 32 * 1024
@@ -104,6 +105,7 @@ fn Options.destination(self, disk: Disk?) -> Destination {
     has_holes: not (@no_holes or is_fat),
     has_hard_links: not (@no_hard_links or is_fat),
     has_symlinks: not (@no_symlinks or is_fat),
+    default_acl_bytes: disk?.default_acl_bytes,
   }
 }
 

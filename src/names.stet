@@ -9,7 +9,7 @@ import ./ranking { Listed }
 pub data Name {
   path: List<u8>,  // from its listing's folder
   kind: FileKind,
-  attribute_bytes: i128 = 0,  // as ext4 packs them
+  attribute_bytes: i128 = 0,  // its own, as ext4 packs them
 }
 
 // All the names that go in one folder. If they're the sources, `folder` is empty, and each has the
@@ -55,6 +55,13 @@ spec fn upper_chars(spelling: [u8]) -> [Char] {
   system.decode_file_name(spelling).chars.remaining().map(char => unicode.upper_char(char))
 }
 
+// A list's entry takes 32 bytes, with its name.
+spec fn attribute_bytes_there(name: Name, destination: Destination) -> Int {
+  list_bytes = destination.default_acl_bytes else return name.attribute_bytes
+  lists = if name.kind == :link { 0 } else if name.kind == :folder { 2 } else { 1 }
+  name.attribute_bytes + lists * (32 + list_bytes.round_up(4))
+}
+
 spec fn reason_for(name: Name, listing: Listing, destination: Destination) -> Reason? {
   if name.kind == :link and not destination.has_symlinks { return :symlink }
   if is_fat(destination) and name.kind is not (:file | :folder | :link | :unknown) {
@@ -68,7 +75,9 @@ spec fn reason_for(name: Name, listing: Listing, destination: Destination) -> Re
   if is_fat(destination) and alike > 1 { return :case_clash }
 
   room = max(88, min(destination.block_size, 4096) - 36)
-  if destination.file_system == :ext4 and name.attribute_bytes > room { return :large_attributes }
+  if destination.file_system == :ext4 and attribute_bytes_there(name, destination) > room {
+    return :large_attributes
+  }
 
   same = listing.names.count(other => other.spelling() == name.spelling())
   if listing.is_of_sources and same > 1 { :same_name } else { none }
@@ -88,7 +97,8 @@ pub spec fn loses_nothing(listing: Listing, destination: Destination) -> Bool {
   every at, name in listing.names {
     (destination.has_symlinks or name.kind != :link)
       and (destination.file_system != :ext4
-        or name.attribute_bytes <= max(88, min(destination.block_size, 4096) - 36))
+        or attribute_bytes_there(name, destination)
+          <= max(88, min(destination.block_size, 4096) - 36))
       and (not listing.is_of_sources
         or every before in 0..at { listing.names[before].spelling() != name.spelling() })
       and if is_fat(destination) {
@@ -143,9 +153,9 @@ fn Name.first_reason(self, clashes: Bool, is_repeated: Bool, destination: Destin
     if clashes { return :case_clash }
   }
 
-  if destination.file_system == :ext4
-      and overhead.passes_one_block(@attribute_bytes, destination.block_size) {
-    return :large_attributes
+  if destination.file_system == :ext4 {
+    packed = @attribute_bytes + overhead.packed_bytes(destination.inherited(@kind))
+    if overhead.passes_one_block(packed, destination.block_size) { return :large_attributes }
   }
 
   if is_repeated { :same_name } else { none }

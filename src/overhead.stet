@@ -33,12 +33,14 @@ pub spec fn value_bytes(attributes: [Attribute]) -> Int {
   attributes.sum(attribute => attribute.value_bytes)
 }
 
-// Returns what a wasteful file system takes.
+// Returns what a wasteful file system takes. Each copy has the `inherited` attributes as well as
+// its own.
 pub fn high(
   method: Method,
   item: Item,
   block_size: BlockSize,
   inodes_take_space: Bool = true,
+  inherited: [Attribute] = [],
 ) -> i128 {
   claim result >= low(method, item)
 
@@ -56,7 +58,8 @@ pub fn high(
   }
 
   own_inode = if inodes_take_space { inode_bytes } else { 0 }
-  entries + (own_inode + extra + attribute_bytes(item.attributes, block_size)) * method.copies(item)
+  attributes = attribute_bytes(item.attributes + inherited, block_size)
+  entries + (own_inode + extra + attributes) * method.copies(item)
 }
 
 // A source's name adds to the high overhead as any other name does, and nothing to the low.
@@ -66,6 +69,7 @@ pub proof fn source_names_only_add_to_high(
   name_size: Size,
   block_size: BlockSize,
   inodes_take_space: Bool,
+  inherited: [Attribute],
 ) {
   require item.source_names < item.names, name_size <= item.name_bytes
   require item.source_name_bytes + name_size <= Int.max_value()
@@ -82,8 +86,8 @@ pub proof fn source_names_only_add_to_high(
     low(method, as_source) == 0
   }
 
-  claim high(method, as_source, block_size, inodes_take_space)
-    == high(method, item, block_size, inodes_take_space)
+  claim high(method, as_source, block_size, inodes_take_space, inherited)
+    == high(method, item, block_size, inodes_take_space, inherited)
 }
 
 // Returns the space that one copy's attributes take outside its inode. Any method may be told to

@@ -1,4 +1,6 @@
 // Adds up what a tree needs under one copying method, and decides whether that fits.
+import system { FileKind }
+import ./attributes { Attribute }
 import ./blocks { BlockSize, ByteCount }
 import ./copying { Item, Method }
 import ./file_systems { FileSystem }
@@ -16,6 +18,7 @@ pub data Destination {
   has_holes: Bool = true,
   has_hard_links: Bool = true,
   has_symlinks: Bool = true,
+  default_acl_bytes: Size? = none,  // its folder's default access control list
 }
 
 pub fn Destination.is_fat(self) -> Bool { @file_system?.is_fat else false }
@@ -38,11 +41,32 @@ fn Destination.refuses_symlink(self, item: Item) -> Bool {
   not @has_symlinks and item.kind is :symlink(_)
 }
 
-fn Destination.high_overhead(self, method: Method, item: Item) -> i128 {
-  claim result
-    == overhead.high(method, item, @block_size, @file_system is not some(:ext4 | :fat32 | :exfat))
+// Returns the attributes that something gets by being made here. A folder has the default list
+// twice: as its own, and to hand down.
+pub fn Destination.inherited(self, kind: FileKind) -> List<Attribute> {
+  value_bytes = @default_acl_bytes else return []
+  own = Attribute { name: "system.posix_acl_access".bytes, value_bytes }
+  match kind {
+    :link => []
+    :folder => [own, Attribute { name: "system.posix_acl_default".bytes, value_bytes }]
+    else => [own]
+  }
+}
 
-  overhead.high(method, item, @block_size, @file_system?.inodes_take_space else true)
+fn Destination.inherited_by(self, item: Item) -> List<Attribute> {
+  @inherited(match item.kind {
+    :folder => :folder
+    :symlink(_) => :link
+    :file(_) | :special => :file
+  })
+}
+
+fn Destination.high_overhead(self, method: Method, item: Item) -> i128 {
+  spec counts_inodes = @file_system is not some(:ext4 | :fat32 | :exfat)
+  claim result == overhead.high(method, item, @block_size, counts_inodes, @inherited_by(item))
+
+  inodes_take_space = @file_system?.inodes_take_space else true
+  overhead.high(method, item, @block_size, inodes_take_space, @inherited_by(item))
 }
 
 // It's the file's length that counts, and not the space that it takes.

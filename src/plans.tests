@@ -87,3 +87,19 @@ test "a name that can't be stored fails every method, after symbolic links and b
   expect plan_for(method, without_symlinks, items).verdict(saw_everything, false)
     == :symlinks_refused
 }
+
+test "each copy inherits a default list, a folder twice and a symbolic link never" {
+  method = each(Method.all)
+  (item, list_bytes, blocks_each) = each(
+    (full_file("a", 1, names: 3), 52, 0),
+    (full_file("a", 1, names: 3), 60, 1),
+    (other_item("pipe", :special), 60, 1),
+    (other_item("top", :folder), 28, 1),
+    (other_item("link", :symlink(1)), 1000, 0),
+  )
+
+  bare = plan_for(method, roomy, [item])
+  plan = plan_for(method, Destination { ..roomy, default_acl_bytes: list_bytes }, [item])
+  expect plan.most_need() - bare.most_need() == blocks_each * 4096 * method.copies(item)
+  expect plan.least_need() == bare.least_need()
+}

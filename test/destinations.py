@@ -67,11 +67,15 @@ for folder, code in {"nowhere": errno.ENOENT, "dangling": errno.ENOENT, "loop": 
                      "tree/file": errno.ENOTDIR, "pipe": errno.ENOTDIR}.items():
     expect_refusal(ask("tree", folder), os.strerror(code))
 
-# The calls are open, fstatvfs and statx.
+# The calls are open, fstatvfs, statx and getxattr.
 expect_refusal(ask("tree", ".", at=0, errno=errno.EACCES), os.strerror(errno.EACCES))
 expect_refusal(ask("tree", ".", at=1, errno=errno.EIO), os.strerror(errno.EIO))
 expect_refusal(ask("tree", ".", at=1, read_only=1), "it's mounted read-only")
 assert destination(ask("tree", ".", at=2, errno=errno.ENOSYS))[0] == UNKNOWN
+for code in (errno.EACCES, errno.EIO):
+    problem = f"can't read its default access control list: {os.strerror(code)}"
+    expect_refusal(ask("tree", ".", at=3, errno=code), problem)
+assert destination(ask("tree", ".", at=3, errno=errno.ENOTSUP))
 
 # A link with a slash is still followed when it lies in the destination's folder.
 os.mkdir("there")
