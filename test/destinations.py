@@ -9,13 +9,18 @@ from trees import build_meddler, run
 
 KNOWN = {name: name for name in ("ext4", "xfs", "btrfs", "tmpfs", "exfat")} | {"vfat": "fat32"}
 UNKNOWN = "unknown file system"
+NO_WRITING = f"can't make files in it: {os.strerror(errno.EACCES)}"
+
+# A command that starts with this is bound by modes, even if it's run by root.
+DROP_RIGHTS = ["setpriv", "--inh-caps=-all", "--bounding-set=-dac_override,-dac_read_search"]
+UNPRIVILEGED = DROP_RIGHTS if os.geteuid() == 0 else []
 
 
-def ask(source, folder, **meddling):
+def ask(source, folder, *more, prefix=(), **meddling):
     env = {f"MEDDLE_{name.upper()}": str(value) for name, value in meddling.items()}
     if meddling:
         env |= {"LD_PRELOAD": "./meddle.so", "MEDDLE_IN": "/src.disks."}
-    command = [os.environ["PROGRAM"], source, "--to", folder, "--bytes"]
+    command = [*prefix, os.environ["PROGRAM"], source, "--to", folder, "--bytes", *more]
     return subprocess.run(command, capture_output=True, text=True, timeout=30, env=os.environ | env)
 
 
@@ -81,3 +86,8 @@ assert destination(ask("tree", ".", at=3, errno=errno.ENOTSUP))
 os.mkdir("there")
 os.symlink("../tree", "there/source")
 assert ask("there/source/", "there").stdout.startswith("Source:      1 file and 1 folder")
+
+# A folder that can't be written in is refused, even if every figure is typed.
+os.mkdir("stick", 0o555)
+for typed in ([], ["--fs=ext4", "--free=1G", "--block-size=4K", "--max-files=9"]):
+    expect_refusal(ask("tree", "stick", *typed, prefix=UNPRIVILEGED), NO_WRITING)
