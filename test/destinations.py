@@ -56,6 +56,22 @@ def expect_refusal(ran, problem):
     assert ran.stderr.startswith("willitfit: --to ") and ran.stderr.endswith(f": {problem}\n"), ran
 
 
+def check_modes():
+    """There's a forecast just if cp can copy a file there, whatever the folder's mode."""
+    for prefix in ([], UNPRIVILEGED):
+        for mode in [owner << 6 | rest for owner in range(8) for rest in (0, 0o77)]:
+            os.mkdir("box")
+            os.chmod("box", mode)
+            ran = ask("tree/file", "box", prefix=prefix)
+            copied = subprocess.run([*prefix, "cp", "tree/file", "box"], capture_output=True)
+            if copied.returncode == 0:
+                assert destination(ran)
+            else:
+                expect_refusal(ran, NO_WRITING)
+            os.chmod("box", 0o700)
+            run("rm", "-r", "box")
+
+
 os.mkdir("tree")
 open("tree/file", "w").close()
 os.mkfifo("pipe")
@@ -67,6 +83,7 @@ build_meddler()
 for folder in filter(os.path.isdir, (".", "tree", b"odd\xff", "link", "/dev/shm", "/dev", "/proc")):
     check_disk(folder)
 check_figures()
+check_modes()
 
 for folder, code in {"nowhere": errno.ENOENT, "dangling": errno.ENOENT, "loop": errno.ELOOP,
                      "tree/file": errno.ENOTDIR, "pipe": errno.ENOTDIR}.items():
