@@ -23,6 +23,7 @@ None.
 12. If a source that I named can't be read, I get no forecast for the rest.
 13. Naming one more source never lowers any method's data.
 14. With `--to`, a "yes" has room for the access control lists that the copy inherits there.
+15. I get no forecast for a `--to` folder that I may not write in.
 
 ## Other rules
 - The destination has two file limits: the largest size of one file, and the number of files.
@@ -76,8 +77,8 @@ None.
   unknown file system has no limits of its own, and its inodes are taken to need space.
 - `--fs` replaces the type that `--to` read, along with that type's limits. ext4's largest file goes
   by the block size that's shown, even if that was typed.
-- The folder of `--to` is checked even if every figure is typed. Whether I may write in it isn't.
-  If Linux doesn't say what it's mounted as, its file system is unknown.
+- The folder of `--to` is checked even if every figure is typed. I needn't be allowed to list it. If
+  Linux doesn't say what it's mounted as, its file system is unknown.
 - A name that's refused for an earlier reason still makes the others in its clash count. One that
   can't be examined isn't judged, and counts as unreadable.
 - "Can't be stored" is in the order of the paths' own bytes, even if they aren't UTF-8. A lone

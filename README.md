@@ -12,6 +12,11 @@ may fill, the block size, the free inodes and the file system. If the folder has
 control list, that counts as one more attribute of everything that's copied, in the high overhead
 and for "large attributes". A folder gets two, and a symbolic link none.
 
+There's no forecast, even if every figure is typed, for a `--to`:
+- that's missing, no folder or mounted read-only
+- that you may not make files in, so ask as the user who will make the copy
+- whose default list can't be read
+
 Several sources get one report, for a single copy of them all into a folder that's already there, as
 by `cp -a photos videos notes.txt /media/stick`. They may come before, between or after the options.
 Hard links are matched across them, and each path in the report begins with its source. A source's
@@ -77,7 +82,7 @@ with the first of these that applies. A lone source is spared 3 and 4.
 |-|-|
 | 0 | Some method fits. To ask about the one that you'll use, pass `--method`. |
 | 1 | No method fits. |
-| 2 | There's no forecast: a bad option, a source that can't be read, one of several that has no name, a `--to` that's missing, read-only or no folder, or lost output. |
+| 2 | There's no forecast: a bad option, a source that can't be read, one of several that has no name, a `--to` that can't be used, or lost output. |
 | 3 | Unsure: it depends on the overhead, or part of the tree is unreadable or was changing. |
 
 ## Limits
@@ -202,6 +207,6 @@ A million sparse files took 9 seconds and under 20 MB. A 400 GiB file in two mil
 seconds and 120 MB. A million clashing names in one folder took 10 seconds and 175 MB for exfat.
 100,000 files, each named as a source, took 3 seconds and under 100 MB.
 
-The scripts in test/ need python3, a C compiler, findmnt and a file system with holes.
+The scripts in test/ need python3, a C compiler, findmnt, setpriv and a file system with holes.
 test/real_copies.py also needs mke2fs. It, test/attributes.py and test/reports.py skip themselves
 off ext4.

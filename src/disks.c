@@ -19,7 +19,7 @@ static U64OrNone mount_of(int fd) {
 }
 
 static StetOutcome disks_figures(Bytes folder, StetOutcome ok(Figures result)) {
-  // One open folder gives both answers, so they're about the same mount. With O_PATH it needn't be
+  // One open folder gives these answers, so they're about the same mount. With O_PATH it needn't be
   // one that the user may list.
   int fd = open(c_string(folder), O_PATH | O_DIRECTORY | O_CLOEXEC);
   if (fd == -1) return stet_fail("%s", strerror(errno));
@@ -27,6 +27,7 @@ static StetOutcome disks_figures(Bytes folder, StetOutcome ok(Figures result)) {
   struct statvfs disk;
   int problem = fstatvfs(fd, &disk) == 0 ? 0 : errno;
   U64OrNone mount = mount_of(fd);
+  int denial = faccessat(fd, ".", W_OK | X_OK, AT_EACCESS) == 0 ? 0 : errno;
   close(fd);
   if (problem) return stet_fail("%s", strerror(problem));
 
@@ -42,6 +43,7 @@ static StetOutcome disks_figures(Bytes folder, StetOutcome ok(Figures result)) {
       .inodes = disk.f_files,
       .free_inodes = disk.f_favail,
       .is_read_only = disk.f_flag & ST_RDONLY,
+      .write_denial = {.is_some = denial != 0, .value = stet_string(strerror(denial))},
       .mount = mount,
       .default_acl_bytes = {.is_some = list_bytes != -1, .value = list_bytes},
   });

@@ -7,13 +7,14 @@ import ./blocks { BlockSize, ByteCount }
 import ./file_systems { FileSystem }
 import ./plans { FileCount }
 
-// What statvfs says, and the mount's id, which Linux gives from 5.8 on.
+// What Linux says of a folder and its disk. It gives the mount's id from 5.8 on.
 pub data Figures {
   block_size: u64,
   available_blocks: u64,  // This leaves out those that are kept for root.
   inodes: u64,
   free_inodes: u64,
   is_read_only: Bool,
+  write_denial: Text? = none,  // why this user may not make files in the folder
   mount: u64?,
   default_acl_bytes: Size? = none,  // the folder's default access control list, if it has one
 }
@@ -36,7 +37,8 @@ pub data Unusable { folder: Text, problem: Text }
 
 pub fn examine(folder: Path) -> Disk {
   claim before Disks.figures(asked) { asked == system.raw_name_bytes(folder.display()) }
-  claim succeeds == any Disks.figures(_) returned found { not found.is_read_only }
+  claim succeeds
+    == any Disks.figures(_) returned found { not found.is_read_only and found.write_denial is none }
   claim if succeeds {
     every Disks.figures(_) returned found {
       result.free == min(found.available_blocks * found.block_size, Int.max_value())
@@ -49,6 +51,10 @@ pub fn examine(folder: Path) -> Disk {
 
   if figures.is_read_only {
     fail Unusable { folder: folder.display(), problem: "it's mounted read-only" }
+  }
+
+  if figures.write_denial is some(why) {
+    fail Unusable { folder: folder.display(), problem: "can't make files in it: {why}" }
   }
 
   Disk {

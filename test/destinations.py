@@ -37,6 +37,9 @@ def check_disk(folder):
     disk = os.statvfs(folder)
     mounted_as = run("findmnt", "-no", "FSTYPE", "-T", os.path.realpath(folder)).split()[-1]
     ran = ask("tree", folder)
+    if not os.access(folder, os.W_OK):
+        return expect_refusal(ran, NO_WRITING)
+
     name, block_size, _, room = destination(ran)
     assert (name, block_size) == (KNOWN.get(mounted_as, UNKNOWN), disk.f_frsize), ran
     assert (room is None) == (disk.f_files == 0), ran
@@ -89,15 +92,17 @@ for folder, code in {"nowhere": errno.ENOENT, "dangling": errno.ENOENT, "loop": 
                      "tree/file": errno.ENOTDIR, "pipe": errno.ENOTDIR}.items():
     expect_refusal(ask("tree", folder), os.strerror(code))
 
-# The calls are open, fstatvfs, statx and getxattr.
+# The calls are open, fstatvfs, statx, faccessat and getxattr.
 expect_refusal(ask("tree", ".", at=0, errno=errno.EACCES), os.strerror(errno.EACCES))
 expect_refusal(ask("tree", ".", at=1, errno=errno.EIO), os.strerror(errno.EIO))
 expect_refusal(ask("tree", ".", at=1, read_only=1), "it's mounted read-only")
 assert destination(ask("tree", ".", at=2, errno=errno.ENOSYS))[0] == UNKNOWN
 for code in (errno.EACCES, errno.EIO):
-    problem = f"can't read its default access control list: {os.strerror(code)}"
+    problem = f"can't make files in it: {os.strerror(code)}"
     expect_refusal(ask("tree", ".", at=3, errno=code), problem)
-assert destination(ask("tree", ".", at=3, errno=errno.ENOTSUP))
+    problem = f"can't read its default access control list: {os.strerror(code)}"
+    expect_refusal(ask("tree", ".", at=4, errno=code), problem)
+assert destination(ask("tree", ".", at=4, errno=errno.ENOTSUP))
 
 # A link with a slash is still followed when it lies in the destination's folder.
 os.mkdir("there")

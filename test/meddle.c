@@ -94,6 +94,10 @@ int fstatvfs(int fd, struct statvfs *disk) {
   return must_fail() ? -1 : result;
 }
 
+int faccessat(int folder, const char *name, int mode, int flags) {
+  return IS_CHOSEN() && must_fail() ? -1 : REAL(faccessat)(folder, name, mode, flags);
+}
+
 off_t lseek(int fd, off_t from, int whence) {
   if (IS_CHOSEN()) {
     if (must_fail()) return -1;
