@@ -255,3 +255,38 @@ Why        Name
 same name  2025/photos
 same name  2026/photos
 """)
+
+check("home --to home/backup", {"home/f": "x", "home/backup/old": "x"}, 2, "", error="home/backup")
+
+check(
+    "notes ./home/ --to other/../home/x/y --fs xfs --free 1000000 --block-size 4096 --max-files 10 --method archive --bytes",
+    {"notes": "x", "other/o": "x", "home/x/y/f": "x"},
+    2, "", error="home/x/y")
+
+check("home --to home", {"home/f": "x"}, 2, "", error="home")
+
+check(". --to backup", {"f": "x", "backup/old": "x"}, 2, "", error="backup")
+
+check(
+    "home --to home2 --fs xfs --free 1000000 --block-size 4096 --max-files 10 --method archive --bytes",
+    {"home/f": "x", "home2/old": "x"},
+    0,
+    """\
+Source:      1 file and 1 folder, taking 8192
+Destination: xfs, 1000000 free, 4096-byte blocks, room for 10 files
+
+Method   Like   Holes  Links  Data   Overhead  Fits?
+archive  cp -a  kept   kept   4096  9 to 6476  yes: 989428 to spare
+""")
+
+check(
+    "home/photos --to home/photos/.. --fs xfs --free 1000000 --block-size 4096 --max-files 10 --method archive --bytes",
+    {"home/photos/f": "x"},
+    0,
+    """\
+Source:      1 file and 1 folder, taking 8192
+Destination: xfs, 1000000 free, 4096-byte blocks, room for 10 files
+
+Method   Like   Holes  Links  Data   Overhead  Fits?
+archive  cp -a  kept   kept   4096  9 to 6476  yes: 989428 to spare
+""")
