@@ -23,7 +23,7 @@ None.
 12. If a source that I named can't be read, I get no forecast for the rest.
 13. Naming one more source never lowers any method's data.
 14. With `--to`, a "yes" has room for the access control lists that the copy inherits there.
-15. I get no forecast for a `--to` folder that I may not write in.
+15. I get no forecast for a `--to` folder that I may not write in, or that's inside a source.
 
 ## Other rules
 - The destination has two file limits: the largest size of one file, and the number of files.
@@ -79,6 +79,7 @@ None.
   by the block size that's shown, even if that was typed.
 - The folder of `--to` is checked even if every figure is typed. I needn't be allowed to list it. If
   Linux doesn't say what it's mounted as, its file system is unknown.
+- A source that's a link holds nothing unless it's followed, so `--to` may be where it leads.
 - A name that's refused for an earlier reason still makes the others in its clash count. One that
   can't be examined isn't judged, and counts as unreadable.
 - "Can't be stored" is in the order of the paths' own bytes, even if they aren't UTF-8. A lone

@@ -15,6 +15,7 @@ and for "large attributes". A folder gets two, and a symbolic link none.
 There's no forecast, even if every figure is typed, for a `--to`:
 - that's missing, no folder or mounted read-only
 - that you may not make files in, so ask as the user who will make the copy
+- that's a source or lies below one, however they're spelled
 - whose default list can't be read
 
 Several sources get one report, for a single copy of them all into a folder that's already there, as

@@ -12,7 +12,7 @@ import ./names
 import ./plans { Answer, Destination, FileCount }
 import ./report
 import ./sizes { WrittenBlockSize, WrittenSize }
-import ./sources
+import ./sources { Source }
 import ./survey { Survey }
 
 type Files = List<cli.File> where it.size > 0
@@ -135,6 +135,20 @@ fn record(edit forecast: Forecast, finding: survey.Finding) {
   }
 }
 
+fn copied_into_itself(source: Source, folder: cli.File) -> disks.Unusable {
+  problem = "the source {source.path.display()} can't be copied into itself"
+  disks.Unusable { folder: folder.text(), problem }
+}
+
+// Fails if `folder` is one of the sources, or lies below one.
+fn check_outside(folder: cli.File, all: [Source]) {
+  for source in all {
+    if source.kind == :folder and io.is_within(folder.path(), source.path) {
+      fail copied_into_itself(source, folder)
+    }
+  }
+}
+
 fn make_forecast(options: Options) -> Forecast {
   // The forecast is for the disk, the methods and the lists that were asked for.
   claim if succeeds and options.to is none { result.destination == options.destination(none) }
@@ -174,7 +188,7 @@ fn make_forecast(options: Options) -> Forecast {
 
   // If a source can't be read, there's no forecast for the rest.
   claim if sources.gather failed _ { fails }
-  claim if sources.Source.examine failed _ { fails }
+  claim if Source.examine failed _ { fails }
   claim if io.Folder.open_to_read failed _ { fails }
 
   // A file that can't be examined is never passed over in silence.
@@ -182,14 +196,17 @@ fn make_forecast(options: Options) -> Forecast {
   claim if succeeds and attributes.Attributes.list failed _ { result.unreadable > 0 }
 
   disk: Disk? = if options.to is some(folder) { disks.examine(folder.path()) } else { none }
+  all = sources.gather(options.sources)
+  if options.to is some(folder) { check_outside(folder, all) }
+
   var forecast = Forecast(options.destination(disk), options.method, options.top)
   var whole = Survey(names.may_refuse_any(forecast.destination))
-  for source in sources.gather(options.sources) {
+  for source in all {
     invariant record.calls.size
       == forecast.items.size + forecast.listings.size + forecast.unmapped + forecast.unreadable
     invariant if file_trees.metadata_of failed _ { forecast.unreadable > 0 }
     invariant if attributes.Attributes.list failed _ { forecast.unreadable > 0 }
-    invariant not sources.Source.examine failed _
+    invariant not Source.examine failed _
 
     if source.kind == :link {
       Log.line("willitfit: {source.path.display()}: it's a symbolic link, and is not followed")

@@ -83,7 +83,7 @@ for name, target in {"link": "/dev", "dangling": "nowhere", "loop": "loop"}.item
     os.symlink(target, name)
 build_meddler()
 
-for folder in filter(os.path.isdir, (".", "tree", b"odd\xff", "link", "/dev/shm", "/dev", "/proc")):
+for folder in filter(os.path.isdir, (".", b"odd\xff", "link", "/dev/shm", "/dev", "/proc")):
     check_disk(folder)
 check_figures()
 check_modes()
@@ -113,3 +113,10 @@ assert ask("there/source/", "there").stdout.startswith("Source:      1 file and 
 os.mkdir("stick", 0o555)
 for typed in ([], ["--fs=ext4", "--free=1G", "--block-size=4K", "--max-files=9"]):
     expect_refusal(ask("tree", "stick", *typed, prefix=UNPRIVILEGED), NO_WRITING)
+
+# So is one in a source, even where the walk couldn't find it.
+os.makedirs("home/private/backup")
+os.chmod("home/private", 0o100)
+ran = ask("home", "home/private/backup", prefix=UNPRIVILEGED)
+os.chmod("home/private", 0o700)
+expect_refusal(ran, "the source home can't be copied into itself")

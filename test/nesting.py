@@ -18,7 +18,7 @@ def make_folders(rng):
         links_to[folder] = []
 
     for number in range(20):
-        link, folder = f"{rng.choice(['.', *links_to])}/link{number}", rng.choice(list(links_to))
+        link, folder = f"{rng.choice(list(links_to))}/link{number}", rng.choice(list(links_to))
         os.symlink(os.path.abspath(folder), link)
         links_to[folder].append(link)
     return links_to

@@ -91,7 +91,7 @@ def ask_in_every_way():
     ask("tree/hollow", "--free=1P")
     ask("tree", "--to=there")
     ask("tree", "link", "tree/hollow", "tree/pipe", "--to=there")
-    ask("tree", "--to=link", "--fs=fat32")
+    ask("tree", "--to=link-there", "--fs=fat32")
 
 
 paths = [file.paths[0] for file in make_tree(random.Random(0))] + ["tree/hollow"]
@@ -101,6 +101,7 @@ with open("tree/hollow", "wb") as hollow:
 os.mkfifo("tree/pipe")
 os.symlink("tree", "link")
 os.mkdir("there")
+os.symlink("there", "link-there")
 
 # Only on ext4 is it known which attributes a file can be given.
 rng = random.Random(0)
