@@ -15,9 +15,12 @@ pub type Kind = file(DataMap) | folder | symlink(ByteCount) | special
 
 pub type NameCount = Size where 1 <= it
 
+pub type Identity = (Int, Int)  // a device and an inode number
+
 // One thing in the source tree, however many hard links lead to it.
 pub data Item {
   path: Text,  // the first of its names
+  identity: Identity? = none,
   kind: Kind,
   on_disk: i128,                        // the space that it takes at the source
   source_block_size: BlockSize = 4096,  // the smallest piece that that space comes in

@@ -25,7 +25,8 @@ static StetOutcome disks_figures(Bytes folder, StetOutcome ok(Figures result)) {
   if (fd == -1) return stet_fail("%s", strerror(errno));
 
   struct statvfs disk;
-  int problem = fstatvfs(fd, &disk) == 0 ? 0 : errno;
+  struct stat found;
+  int problem = fstatvfs(fd, &disk) == 0 && fstat(fd, &found) == 0 ? 0 : errno;
   U64OrNone mount = mount_of(fd);
   int denial = faccessat(fd, ".", W_OK | X_OK, AT_EACCESS) == 0 ? 0 : errno;
   close(fd);
@@ -38,6 +39,8 @@ static StetOutcome disks_figures(Bytes folder, StetOutcome ok(Figures result)) {
   }
 
   return ok((Figures){
+      .device = found.st_dev,
+      .inode = found.st_ino,
       .block_size = disk.f_frsize,
       .available_blocks = disk.f_bavail,
       .inodes = disk.f_files,

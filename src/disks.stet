@@ -4,11 +4,14 @@ import glue
 import io
 import system
 import ./blocks { BlockSize, ByteCount }
+import ./copying { Identity }
 import ./file_systems { FileSystem }
 import ./plans { FileCount }
 
 // What Linux says of a folder and its disk. It gives the mount's id from 5.8 on.
 pub data Figures {
+  device: Int,
+  inode: Int,
   block_size: u64,
   available_blocks: u64,  // This leaves out those that are kept for root.
   inodes: u64,
@@ -26,6 +29,7 @@ pub port Disks {
 
 // Whatever is none isn't known, or isn't there.
 pub data Disk {
+  folder: Identity,
   file_system: FileSystem?,
   free: ByteCount,
   block_size: BlockSize?,
@@ -58,6 +62,7 @@ pub fn examine(folder: Path) -> Disk {
   }
 
   Disk {
+    folder: (figures.device, figures.inode),
     file_system: if figures.mount is some(mount) { mounted_as(mount) } else { none },
     free: as_room(i128(as_room(figures.available_blocks)) * figures.block_size),
     block_size: BlockSize.of(figures.block_size),

@@ -36,8 +36,14 @@ test "without the list of mounts, the type is unknown" {
 }
 
 test "there's a limit on files only if the disk counts inodes" {
-  expect examined(figures_of_stick)
-    == Disk { file_system: :fat32, free: 16_384_000, block_size: 16384, max_files: none }
+  expect examined(figures_of_stick) == Disk {
+    folder: (2065, 1),
+    file_system: :fat32,
+    free: 16_384_000,
+    block_size: 16384,
+    max_files: none,
+  }
+
   expect examined(Figures { ..figures_of_stick, inodes: 9, free_inodes: 3 }).max_files == 3
   expect examined(Figures { ..figures_of_stick, inodes: 9, free_inodes: 0 }).max_files == 0
 }

@@ -212,7 +212,14 @@ fn make_forecast(options: Options) -> Forecast {
       Log.line("willitfit: {source.path.display()}: it's a symbolic link, and is not followed")
     }
 
-    whole.walk(source, finding => record(edit forecast, finding))
+    // A folder that's mounted in two places has two paths, so check_outside can miss it.
+    var holds_destination = false
+    whole.walk(source, finding => {
+      if finding is :item(item) and item.identity == disk?.folder { holds_destination = true }
+      record(edit forecast, finding)
+    })
+
+    if holds_destination and options.to is some(folder) { fail copied_into_itself(source, folder) }
   }
 
   whole.finish(finding => record(edit forecast, finding))

@@ -58,6 +58,8 @@ pub FakeDisks is Disks {
 }
 
 pub const figures_of_stick = Figures {
+  device: 2065,
+  inode: 1,
   block_size: 16384,
   available_blocks: 1000,
   inodes: 0,

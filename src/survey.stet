@@ -5,7 +5,7 @@ import io
 import system
 import unix { FileInfo, Metadata }
 import ./attributes { Attribute, Attributes }
-import ./copying { Item, Kind }
+import ./copying { Identity, Item, Kind }
 import ./holes
 import ./names { Listing, Name }
 import ./overhead
@@ -25,7 +25,7 @@ const stat_block_bytes = 512  // the unit of st_blocks, on every file system
 const usual_block_bytes = 4096
 
 // An item with several hard links waits here until the walk has met its names in every source.
-type Linked = Map<(Int, Int), Item>  // by device and inode
+type Linked = Map<Identity, Item>
 
 // Names wait here until the walk leaves their folder, since a later one may clash with them. The
 // sources' own names all go in one folder, so they wait until the end.
@@ -246,6 +246,7 @@ fn describe(source: Source, below: [u8], metadata: Metadata, report: fn(Finding)
 
   Item {
     path,
+    identity: (metadata.device, metadata.inode),
     kind,
     on_disk: i128(metadata.blocks) * stat_block_bytes,
     source_block_size: metadata.block_size.clamp(stat_block_bytes, usual_block_bytes),

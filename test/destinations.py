@@ -92,17 +92,18 @@ for folder, code in {"nowhere": errno.ENOENT, "dangling": errno.ENOENT, "loop": 
                      "tree/file": errno.ENOTDIR, "pipe": errno.ENOTDIR}.items():
     expect_refusal(ask("tree", folder), os.strerror(code))
 
-# The calls are open, fstatvfs, statx, faccessat and getxattr.
+# The calls are open, fstatvfs, fstat, statx, faccessat and getxattr.
 expect_refusal(ask("tree", ".", at=0, errno=errno.EACCES), os.strerror(errno.EACCES))
 expect_refusal(ask("tree", ".", at=1, errno=errno.EIO), os.strerror(errno.EIO))
 expect_refusal(ask("tree", ".", at=1, read_only=1), "it's mounted read-only")
-assert destination(ask("tree", ".", at=2, errno=errno.ENOSYS))[0] == UNKNOWN
+expect_refusal(ask("tree", ".", at=2, errno=errno.EIO), os.strerror(errno.EIO))
+assert destination(ask("tree", ".", at=3, errno=errno.ENOSYS))[0] == UNKNOWN
 for code in (errno.EACCES, errno.EIO):
     problem = f"can't make files in it: {os.strerror(code)}"
-    expect_refusal(ask("tree", ".", at=3, errno=code), problem)
-    problem = f"can't read its default access control list: {os.strerror(code)}"
     expect_refusal(ask("tree", ".", at=4, errno=code), problem)
-assert destination(ask("tree", ".", at=4, errno=errno.ENOTSUP))
+    problem = f"can't read its default access control list: {os.strerror(code)}"
+    expect_refusal(ask("tree", ".", at=5, errno=code), problem)
+assert destination(ask("tree", ".", at=5, errno=errno.ENOTSUP))
 
 # A link with a slash is still followed when it lies in the destination's folder.
 os.mkdir("there")
@@ -119,4 +120,9 @@ os.makedirs("home/private/backup")
 os.chmod("home/private", 0o100)
 ran = ask("home", "home/private/backup", prefix=UNPRIVILEGED)
 os.chmod("home/private", 0o700)
+expect_refusal(ran, "the source home can't be copied into itself")
+
+# Or where only the walk could. As after a bind mount, this folder's path doesn't show where it is.
+os.mkdir("mounted")
+ran = ask("home", "mounted", at=1, run="mv mounted home && mkdir mounted")
 expect_refusal(ran, "the source home can't be copied into itself")
