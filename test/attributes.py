@@ -71,6 +71,22 @@ def check_shared_folder():
     run("rm", "-r", "docs", "shared")
 
 
+def check_tmpfs():
+    """These are the inodes that cp -a took on a real tmpfs."""
+    os.mkdir("linked")
+    os.mkdir("labeled")
+    open("original", "w").close()
+    for number in range(1000):
+        os.link("original", f"linked/{number}")
+        open(f"labeled/{number}", "w").close()
+        os.setxattr(f"labeled/{number}", "user.a", b"x" * 3000)
+
+    for source, room, count in (("linked", 10, 1001), ("labeled", 1500, 3976)):
+        ran = ask(source, "--fs=tmpfs", "--free=1G", f"--max-files={room}", "--method=archive")
+        assert ran.returncode == 1 and f"no: it makes too many files ({count})" in ran.stdout, ran
+    run("rm", "-r", "linked", "labeled", "original")
+
+
 def check_links():
     """A link is followed if it's typed with a slash at the end, and not otherwise."""
     os.mkdir("tree")
@@ -142,6 +158,7 @@ if not is_on_ext4():
 
 check_file_server()
 check_shared_folder()
+check_tmpfs()
 check_links()
 check_odd_paths()
 check_failures()
