@@ -182,6 +182,11 @@ pub fn Plan.verdict(self, saw_everything: Bool, stores_every_name: Bool) -> Verd
       and not breaks_a_limit
       and @data + @high_overhead <= @destination.free)
 
+  // A tmpfs is never given more names than it has inodes for, even if they're hard links.
+  claim if result.answer != :no and @destination.file_system == :tmpfs {
+    if @destination.max_files is some(most) { @items.sum(item => item.names) <= most }
+  }
+
   if @has_oversized_file { return :file_too_large }
   if @has_refused_link { return :links_refused }
   if @has_refused_symlink { return :symlinks_refused }

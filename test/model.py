@@ -7,7 +7,8 @@ import re
 import shutil
 import subprocess
 
-from trees import NOT_FOLLOWED, PAGE, SUBFOLDERS, is_on_ext4, make_tree
+from trees import NOT_FOLLOWED, PAGE, SUBFOLDERS
+from trees import attributes, draw_attributes, is_on_ext4, make_tree, set_attributes
 
 METHODS = ["plain", "links", "sparse", "archive"]
 KEEP_HOLES, KEEP_LINKS = {"sparse", "archive"}, {"links", "archive"}
@@ -68,9 +69,17 @@ def symlinks(sources=WHOLE):
     return list(filter(os.path.islink, all_paths(sources)))
 
 
-def file_count(files, method, sources):
-    folders = sum(map(os.path.isdir, all_paths(sources)))
-    return folders + len(symlinks(sources)) + sum(copies(file, method) for file, _ in files)
+def tmpfs_bytes(path):
+    return sum(len(name) + len(value) + 40 for name, value in attributes(path))
+
+
+def file_count(files, method, disk, sources):
+    others = list(filter(os.path.isdir, all_paths(sources))) + symlinks(sources)
+    if disk.get("fs") != "tmpfs":
+        return len(others) + sum(copies(file, method) for file, _ in files)
+
+    copied = others + [path for file, _ in files for path in file.paths[: copies(file, method)]]
+    return len(all_paths(sources)) + -(-sum(map(tmpfs_bytes, copied)) // 1024)
 
 
 def verdict(files, method, options, sources, least, most):
@@ -82,8 +91,9 @@ def verdict(files, method, options, sources, least, most):
         return "no", "it needs hard links"
     if symlinks(sources) and options.get("no-symlinks"):
         return "no", "it needs symbolic links"
-    if file_count(files, method, sources) > options.get("max-files", float("inf")):
-        return "no", f"it makes too many files ({file_count(files, method, sources)})"
+    count = file_count(files, method, options, sources)
+    if count > options.get("max-files", float("inf")):
+        return "no", f"it makes too many files ({count})"
     if least > options["free"]:
         return "no", f"{least - options['free']} short"
     if most > options["free"]:
@@ -147,7 +157,7 @@ def draw_options(rng, files, sources=WHOLE, **disk):
         "method": method,
         "top": rng.choice([0, 1, 3, 100]),
         "max-file-size": rng.choice([largest, largest - 1, PAGE]),
-        "max-files": file_count(files, method, sources) - rng.choice([0, 1]),
+        "max-files": file_count(files, method, disk, sources) - rng.choice([0, 1]),
         "no-hard-links": True,
         "no-symlinks": True,
     }
@@ -180,6 +190,19 @@ def check_several(rng, files):
         data_before = data
 
 
+def check_file_limits(rng, files):
+    """With no room for files, each verdict gives its count. Only a tmpfs's has attributes in it."""
+    for path in rng.sample(all_paths(WHOLE), 40) if is_on_ext4() else []:
+        if not attributes(path):
+            set_attributes(path, draw_attributes(rng, path))
+
+    for fs in ("tmpfs", "xfs", "btrfs", "ext4"):
+        disk = {"fs": fs, "block-size": PAGE, "free": 1 << 50}
+        count = file_count(files, rng.choice(METHODS), disk, WHOLE)
+        for room in (0, count - 1, count):
+            check(files, {**disk, "max-files": room})
+
+
 exit_codes, is_exact = set(), is_on_ext4()
 for seed in range(4):
     print("seed", seed)
@@ -191,6 +214,7 @@ for seed in range(4):
         exit_codes.add(check(files, draw_options(rng, files))[1])
 
     check_several(rng, files)
+    check_file_limits(rng, files)
 
     # Any one symbolic link is too many for a disk that has none, wherever it is.
     for link in rng.sample(symlinks(), SUBFOLDERS):

@@ -1,4 +1,5 @@
 """Draws real trees for the scripts to share."""
+import errno
 import os
 import struct
 import subprocess
@@ -87,6 +88,15 @@ def draw_attributes(rng, path):
         if rng.random() < 0.3:
             attributes[f"system.posix_acl_{kind}"] = acl(rng.choice([1, 8, 20]))
     return attributes
+
+
+def attributes(path):
+    try:
+        names = sorted(os.listxattr(path, follow_symlinks=False))
+    except OSError as e:
+        assert e.errno == errno.ENOTSUP, e
+        return ()
+    return tuple((name, os.getxattr(path, name, follow_symlinks=False)) for name in names)
 
 
 def set_attributes(path, attributes):

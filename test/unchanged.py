@@ -1,7 +1,6 @@
 #!/usr/bin/env python3
 """Checks that asking changes none of the user's files, nor the destination, on any file system."""
 import ctypes
-import errno
 import hashlib
 import os
 import random
@@ -10,7 +9,7 @@ import stat
 import struct
 import subprocess
 
-from trees import NOT_FOLLOWED, draw_attributes, is_on_ext4, make_tree, set_attributes
+from trees import NOT_FOLLOWED, attributes, draw_attributes, is_on_ext4, make_tree, set_attributes
 
 # inotify's events. A file that's opened for writing is reported, even if nothing is written.
 OPENED = 0x20
@@ -48,15 +47,6 @@ def events_during(work):
 
 def changes_in(events):
     return [(name, what) for mask, name in events for bit, what in CHANGES.items() if mask & bit]
-
-
-def attributes(path):
-    try:
-        names = sorted(os.listxattr(path, follow_symlinks=False))
-    except OSError as e:
-        assert e.errno == errno.ENOTSUP, e
-        return ()
-    return tuple((name, os.getxattr(path, name, follow_symlinks=False)) for name in names)
 
 
 def details():
