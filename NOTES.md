@@ -50,6 +50,8 @@ None.
   that can't be listed either counts twice. A disk that doesn't support attributes has none.
 - The size limit applies to a file's length, holes included. A file exactly at the limit passes.
 - `--max-files` counts folders and links as well, including each source itself.
+- On tmpfs, a file's own access control lists count toward the number of files like any other
+  attribute. Those that it inherits there aren't copied, so they don't.
 - Hard links are matched across all the sources, and those outside them don't count. A file with
   several names is listed under the first, going by each part of its path in turn.
 - A source may be a file or a symbolic link. With a slash at the end, it has to lead to a folder.

@@ -66,6 +66,10 @@ Swelling under plain: 2 files
 If `--to` finds any other, such as ext3, NFS or FUSE, the answer is "unsure" at best without `--fs`.
 Typed options replace what `--to` read, but none lifts a file system's own limits.
 
+On tmpfs every name counts as a file, under every method. So does each 1,024 bytes of the copied
+attributes, rounded up over the whole copy. An attribute takes its full name, its value and 40
+bytes, once for each copy of its file.
+
 A name that the destination can't store fails every method. It's listed under "Can't be stored",
 with the first of these that applies. A lone source is spared 3 and 4.
 1. Symbolic link, on a disk without them.
@@ -139,7 +143,7 @@ Answers:
   - Its data and the low end of its overhead are more than the free space.
   - A file is above the size limit, whatever the total.
   - It makes more files than there's room for. A file whose hard links are kept counts as one,
-    however many names it has. That can give a wrong "yes" on tmpfs and ext4 (see REVIEWS.md).
+    however many names it has, except on tmpfs, where files are counted as above.
   - It needs hard links or symbolic links, and the disk has none. That a source that's a link is
     found as one is only tested.
   - A name can't be stored.

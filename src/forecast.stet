@@ -68,7 +68,7 @@ pub fn Forecast.new(destination: Destination, chosen: Method?, top: FileCount) -
     and result.refused.limit == top
   claim result.listings.is_empty()
   claim result.items.is_empty() and result.unmapped == 0 and result.unreadable == 0
-  claim every plan in result.plans { plan.most_need() == 0 and plan.files == 0 }
+  claim every plan in result.plans { plan.most_need() == 0 and plan.files() == 0 }
 
   methods: List<Method> = if chosen is some(method) { [method] } else { Method.all }
   Forecast {

@@ -69,6 +69,26 @@ fn Destination.high_overhead(self, method: Method, item: Item) -> i128 {
   overhead.high(method, item, @block_size, inodes_take_space, @inherited_by(item))
 }
 
+// A tmpfs takes each hard link, and the attributes, out of its limit on files.
+const tmpfs_bytes_per_file = 1024
+const tmpfs_bytes_per_attribute = 40  // beyond its name and value
+
+fn Destination.inodes_for(self, method: Method, item: Item) -> Int {
+  if @file_system == :tmpfs { item.names } else { method.copies(item) }
+}
+
+// Returns the bytes of the item's attributes that count toward the limit on files.
+fn Destination.charged_bytes(self, method: Method, item: Item) -> i128 {
+  claim result >= 0
+
+  if @file_system != :tmpfs { return 0 }
+  one_copy = item.attributes.sum(attribute => {
+    i128(attribute.name.size) + attribute.value_bytes + tmpfs_bytes_per_attribute
+  })
+
+  one_copy * method.copies(item)
+}
+
 // It's the file's length that counts, and not the space that it takes.
 pub fn Destination.is_too_large(self, item: Item) -> Bool {
   item.kind is :file(map) and @max_file_size is some(limit) and map.size > limit
@@ -98,7 +118,8 @@ pub type Plan {
   pub readonly data: i128 = 0,
   pub readonly low_overhead: i128 = 0,
   pub readonly high_overhead: i128 = 0,
-  pub readonly files: i128 = 0,
+  inodes: i128 = 0,
+  charged_bytes: i128 = 0,
   has_oversized_file: Bool = false,
   has_refused_link: Bool = false,
   has_refused_symlink: Bool = false,
@@ -107,13 +128,15 @@ pub type Plan {
   claim @data == @items.sum(item => @method.data_bytes(item, @destination.block_size))
   claim @low_overhead == @items.sum(item => overhead.low(@method, item))
   claim @high_overhead == @items.sum(item => @destination.high_overhead(@method, item))
-  claim @files == @items.sum(item => @method.copies(item))
+  claim @inodes == @items.sum(item => @destination.inodes_for(@method, item))
+  claim @charged_bytes == @items.sum(item => @destination.charged_bytes(@method, item))
   claim @has_oversized_file == @items.any(item => @destination.is_too_large(item))
   claim @has_refused_link == @items.any(item => @destination.refuses_links(@method, item))
   claim @has_refused_symlink == @items.any(item => @destination.refuses_symlink(item))
   claim @method == @destination.effect_of(@requested)
   claim 0 <= @low_overhead <= @high_overhead
-  claim @data >= @items.sum(item => bytes_to_copy(item)) and @files >= @items.size
+  claim @data >= @items.sum(item => bytes_to_copy(item)) and @inodes >= @items.size
+  claim @charged_bytes >= 0
   claim @high_overhead >= @items.sum(item => overhead.value_bytes(item.attributes))
 
 pub spec fn bytes_to_copy(item: Item) -> Int {
@@ -141,11 +164,17 @@ pub fn Plan.add(edit self, item: Item) {
   @data += @method.data_bytes(item, @destination.block_size)
   @low_overhead += overhead.low(@method, item)
   @high_overhead += @destination.high_overhead(@method, item)
-  @files += @method.copies(item)
+  @inodes += @destination.inodes_for(@method, item)
+  @charged_bytes += @destination.charged_bytes(@method, item)
   if @destination.is_too_large(item) { @has_oversized_file = true }
   if @destination.refuses_links(@method, item) { @has_refused_link = true }
   if @destination.refuses_symlink(item) { @has_refused_symlink = true }
   @items = proof_only(@items + [item])
+}
+
+// Returns how much of the limit on files the copy takes.
+pub fn Plan.files(self) -> i128 {
+  @inodes + (@charged_bytes + tmpfs_bytes_per_file - 1) / tmpfs_bytes_per_file
 }
 
 pub fn Plan.least_need(self) -> i128 { @data + @low_overhead }
@@ -167,7 +196,7 @@ pub fn Plan.verdict(self, saw_everything: Bool, stores_every_name: Bool) -> Verd
     or lacks_links
     or lacks_symlinks
     or not stores_every_name
-    or (@destination.max_files is some(most) and @files > most)
+    or (@destination.max_files is some(most) and @files() > most)
 
   // A file above the size limit fails the plan, whatever the total.
   claim (result == :file_too_large) == breaks_size_limit
@@ -191,7 +220,7 @@ pub fn Plan.verdict(self, saw_everything: Bool, stores_every_name: Bool) -> Verd
   if @has_refused_link { return :links_refused }
   if @has_refused_symlink { return :symlinks_refused }
   if not stores_every_name { return :names_refused }
-  if @destination.max_files is some(max_files) and @files > max_files { return :too_many_files }
+  if @destination.max_files is some(max_files) and @files() > max_files { return :too_many_files }
   if @least_need() > @destination.free { return :no_room }
   if not saw_everything { return :partly_unseen }
   if @most_need() > @destination.free { return :tight }

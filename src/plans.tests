@@ -1,4 +1,4 @@
-import ./samples { full_file, other_item, sparse_file }
+import ./samples { attribute, full_file, other_item, sparse_file }
 
 fn plan_for(method: Method, destination: Destination, items: [Item]) -> Plan {
   var plan = Plan(method, destination)
@@ -102,4 +102,18 @@ test "each copy inherits a default list, a folder twice and a symbolic link neve
   plan = plan_for(method, Destination { ..roomy, default_acl_bytes: list_bytes }, [item])
   expect plan.most_need() - bare.most_need() == blocks_each * 4096 * method.copies(item)
   expect plan.least_need() == bare.least_need()
+}
+
+test "a tmpfs counts each name, and the copied attributes rounded up over the whole copy" {
+  (method, value_bytes, files) = each(
+    (Method.archive, 466, 5),
+    (Method.links, 467, 6),
+    (Method.plain, 466, 6),
+    (Method.sparse, 467, 7),
+  )
+
+  attributes: List<Attribute> = [attribute("user.a", value_bytes)]
+  items = [full_file("a", 0), full_file("b", 0, names: 3)].map(item => Item { ..item, attributes })
+  tmpfs = Destination { ..roomy, file_system: :tmpfs, default_acl_bytes: each<Size?>(none, 44) }
+  expect plan_for(method, tmpfs, items).files() == files
 }

@@ -74,7 +74,7 @@ fn explain(plan: Plan, verdict: Verdict, style: Style) -> Text {
     :tight => "it depends on the overhead"
     :partly_unseen => "part of the tree is unreadable"
     :no_room => "{style.show(plan.least_need() - free)} short"
-    :too_many_files => "it makes too many files ({plan.files})"
+    :too_many_files => "it makes too many files ({plan.files()})"
     :names_refused => "some of it can't be stored"
     :links_refused => "it needs hard links"
     :symlinks_refused => "it needs symbolic links"
