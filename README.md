@@ -98,6 +98,8 @@ with the first of these that applies. A lone source is spared 3 and 4.
 - A block size can't be given in KB, MB or a larger decimal unit, since formatting tools show
   131,072 bytes as "128 KB". Write it like 128K, or as a number of bytes.
 - ext2 and ext3 aren't covered. Widely scattered data can take twice the forecast there.
+- Free space is taken to lie in long runs. If it's scattered, files need more blocks to list their
+  pieces, and a close fit on ext4 can get "yes" and run out of room.
 - Attributes get the space that they'd take on ext4 with its usual 256-byte inodes. With the old
   128-byte ones, even a short label takes a block. `ea_inode` is taken to be off.
 - Without `--to` or `--fs`, no name is refused, except for a link under `--no-symlinks`, and
@@ -113,6 +115,20 @@ with the first of these that applies. A lone source is spared 3 and 4.
   - a symbolic link whose target is too long for XFS, or for a small ext4 block
   - a FAT32 folder with over 65,536 entries
   - a name such as `LONGFI~1.TXT`, which FAT32 has given to another as its short form
+  - a file with over 65,000 names on ext4, if hard links are kept
+  - a folder with more entries than ext4 can index, which is about 1.5 million of the longest names
+  - a path of 4,096 bytes or more, here or at the destination, which is too long for `cp`
+  - a lone source whose own name is a bad one, unless you rename its copy
+  - a folder that's typed before the one that holds it, as in `a/b a`, which `cp` won't copy twice
+  - a file that you may not read, if it's the lone source or below a source
+  - a source that Linux says you may read, but won't open, such as a write-only file in sysfs
+  - a file that holds more than its size says, as those in /proc do
+- These can get "no" though the copy would work:
+  - many names for a small tmpfs, where they take no space
+  - written zeros in a sparse file, which `cp` turns into holes
+  - attributes just past one block on ext4, which may keep some in the inode, and stores access
+    control lists in less than the size that Linux gives
+  - two sources with one name that have no file in common, or are the same, like `a` and `./a`
 - Linux shows `trusted.` attributes only to root, so ask as the user who will make the copy.
 
 ## What's proved
@@ -210,7 +226,8 @@ Your files:
 ## Speed and tests
 A million sparse files took 9 seconds and under 20 MB. A 400 GiB file in two million pieces took 2
 seconds and 120 MB. A million clashing names in one folder took 10 seconds and 175 MB for exfat.
-100,000 files, each named as a source, took 3 seconds and under 100 MB.
+100,000 files, each named as a source, took 3 seconds and under 100 MB. Very deep trees are slow:
+12,000 levels took 111 seconds.
 
 The scripts in test/ need python3, a C compiler, findmnt, setpriv and a file system with holes.
 test/real_copies.py also needs mke2fs. It, test/attributes.py and test/reports.py skip themselves
