@@ -55,11 +55,12 @@ spec fn upper_chars(spelling: [u8]) -> [Char] {
   system.decode_file_name(spelling).chars.remaining().map(char => unicode.upper_char(char))
 }
 
-// A list's entry takes 32 bytes, with its name.
+// With its name, an access list's entry takes 32 bytes, and a default list's 36.
 spec fn attribute_bytes_there(name: Name, destination: Destination) -> Int {
   list_bytes = destination.default_acl_bytes else return name.attribute_bytes
-  lists = if name.kind == :link { 0 } else if name.kind == :folder { 2 } else { 1 }
-  name.attribute_bytes + lists * (32 + list_bytes.round_up(4))
+  name.attribute_bytes
+    + (if name.kind == :link { 0 } else { 32 + list_bytes.round_up(4) })
+    + (if name.kind == :folder { 36 + list_bytes.round_up(4) } else { 0 })
 }
 
 spec fn reason_for(name: Name, listing: Listing, destination: Destination) -> Reason? {
@@ -153,12 +154,19 @@ fn Name.first_reason(self, clashes: Bool, is_repeated: Bool, destination: Destin
     if clashes { return :case_clash }
   }
 
-  if destination.file_system == :ext4 {
-    packed = @attribute_bytes + overhead.packed_bytes(destination.inherited(@kind))
-    if overhead.passes_one_block(packed, destination.block_size) { return :large_attributes }
+  if destination.file_system == :ext4
+      and overhead.passes_one_block(@packed_bytes_at(destination), destination.block_size) {
+    return :large_attributes
   }
 
   if is_repeated { :same_name } else { none }
+}
+
+// Returns the size of its copy's attributes, with those that it inherits.
+fn Name.packed_bytes_at(self, destination: Destination) -> i128 {
+  claim result == attribute_bytes_there(self, destination)
+
+  @attribute_bytes + overhead.packed_bytes(destination.inherited(@kind))
 }
 
 fn is_bad_on_fat(spelling: [u8]) -> Bool {

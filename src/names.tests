@@ -80,6 +80,17 @@ test "only ext4 refuses attributes, once they pass one block or 4 KiB" {
     == if file_system == :ext4 { ["{largest + 1}: large attributes"] } else { [] }
 }
 
+test "inherited lists leave less of ext4's block for a name's own attributes" {
+  (kind, largest) = each((FileKind.link, 4040), (FileKind.file, 3964), (FileKind.folder, 3884))
+  names = [largest, largest + 1].map(size => Name {
+    ..named("{size}", kind),
+    attribute_bytes: overhead.packed_bytes([attribute("user.a", size)]),
+  })
+
+  expect refused(Destination { ..disk(:ext4), default_acl_bytes: 44 }, names)
+    == ["{largest + 1}: large attributes"]
+}
+
 test "the source is judged by what it is" {
   expect refused(disk(:fat32), [named("", :folder)]) == []
   expect refused(disk(:fat32), [named("", :pipe)]) == [".: special file"]

@@ -34,10 +34,10 @@ def make_tree(rng):
             open(path, "w").close()
         (folders if kind == "folder" else others).append(path)
 
-    # These are on each side of what fits in a block of 1 KiB, with a short inherited list or none.
+    # These are on each side of what fits in a block of 1 KiB, with two short lists, one or none.
     for path in folders + list(filter(os.path.isfile, others)):
         if has_attributes and rng.random() < 0.3:
-            os.setxattr(path, "user.a", b"x" * rng.choice([892, 893, 968, 969]))
+            os.setxattr(path, "user.a", b"x" * rng.choice([812, 813, 892, 893, 968, 969]))
     return folders + others
 
 
@@ -56,8 +56,9 @@ def attribute_bytes(path, mode, options):
     if "user.a" in os.listxattr(path, follow_symlinks=False):
         total += 20 + -(-len(os.getxattr(path, "user.a")) // 4) * 4
     if "to" in options and not stat.S_ISLNK(mode):
-        one_list = 32 + len(os.getxattr(options["to"], "system.posix_acl_default"))
-        total += 2 * one_list if stat.S_ISDIR(mode) else one_list
+        value = os.getxattr(options["to"], "system.posix_acl_default")
+        for name in ["posix_acl_access"] + ["posix_acl_default"] * stat.S_ISDIR(mode):
+            total += 16 + -(-len(name) // 4) * 4 + len(value)
     return total
 
 
