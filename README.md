@@ -149,8 +149,9 @@ Space:
   never does is only tested.
 - A source's name adds as much to the high overhead as any other name, and nothing to the low.
   Telling which names are sources is only tested.
-- The high overhead has room for the values of each copy's extended attributes. That it's enough for
-  a real disk, with or without attributes, is only tested.
+- The high overhead has room for the values of each copy's extended attributes, and for the lists
+  that it inherits from the `--to` folder. That it's enough for a real disk, with or without them,
+  is only tested.
 
 Answers:
 - Each method that you ask about is judged on the same files and the same destination. What you type

@@ -46,6 +46,7 @@ pub fn examine(folder: Path) -> Disk {
   claim if succeeds {
     every Disks.figures(_) returned found {
       result.free == min(found.available_blocks * found.block_size, Int.max_value())
+        and result.default_acl_bytes == found.default_acl_bytes
     }
   }
 

@@ -1,8 +1,9 @@
 // All that's learned from one walk: a plan for each method, and what the source holds.
 import ./copying { Item, Method }
 import ./names { Listing, Refusal }
-import ./overhead
-import ./plans { Answer, Destination, FileCount, Plan, Verdict, bytes_to_copy }
+import ./plans {
+  Answer, Destination, FileCount, Plan, Verdict, attribute_values_there, bytes_to_copy,
+}
 import ./ranking { Entry, Ranking }
 import ./swelling
 
@@ -147,12 +148,12 @@ pub fn Forecast.answer(self) -> Answer {
   // Nobody starts a copy on the strength of a tree that was only partly seen.
   claim if @unreadable > 0 { result != :yes }
 
-  // Nor is anyone told yes if their bytes, their attributes or their files are more than the disk
-  // can take.
+  // Nor is anyone told yes if their bytes, their attributes, the lists that they inherit or their
+  // files are more than the disk can take.
   claim if result == :yes { @items.sum(item => bytes_to_copy(item)) <= @destination.free }
   claim if result == :yes {
     @items.sum(item => bytes_to_copy(item))
-        + @items.sum(item => overhead.value_bytes(item.attributes))
+        + @items.sum(item => attribute_values_there(item, @destination))
       <= @destination.free
   }
 

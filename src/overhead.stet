@@ -45,7 +45,9 @@ pub fn high(
   claim result >= low(method, item)
 
   // Each copy has room for the values of its attributes.
-  claim result >= low(method, item) + method.copies(item) * value_bytes(item.attributes)
+  claim result
+    >= low(method, item)
+      + method.copies(item) * (value_bytes(item.attributes) + value_bytes(inherited))
 
   name_bytes = i128(item.name_bytes) + item.source_name_bytes
   entries = i128(item.names) * wasteful_entry_bytes + name_bytes * wasteful_bytes_per_name_byte
@@ -59,6 +61,9 @@ pub fn high(
 
   own_inode = if inodes_take_space { inode_bytes } else { 0 }
   attributes = attribute_bytes(item.attributes + inherited, block_size)
+  prove attributes + attribute_bytes_in_inode
+    >= value_bytes(item.attributes) + value_bytes(inherited)
+  prove extra >= 0
   entries + (own_inode + extra + attributes) * method.copies(item)
 }
 

@@ -64,6 +64,7 @@ fn Destination.inherited_by(self, item: Item) -> List<Attribute> {
 fn Destination.high_overhead(self, method: Method, item: Item) -> i128 {
   spec counts_inodes = @file_system is not some(:ext4 | :fat32 | :exfat)
   claim result == overhead.high(method, item, @block_size, counts_inodes, @inherited_by(item))
+  claim result >= attribute_values_there(item, self)
 
   inodes_take_space = @file_system?.inodes_take_space else true
   overhead.high(method, item, @block_size, inodes_take_space, @inherited_by(item))
@@ -137,10 +138,20 @@ pub type Plan {
   claim 0 <= @low_overhead <= @high_overhead
   claim @data >= @items.sum(item => bytes_to_copy(item)) and @inodes >= @items.size
   claim @charged_bytes >= 0
-  claim @high_overhead >= @items.sum(item => overhead.value_bytes(item.attributes))
+  claim @high_overhead >= @items.sum(item => attribute_values_there(item, @destination))
 
 pub spec fn bytes_to_copy(item: Item) -> Int {
   if item.kind is :file(map) { map.regions.sum(region => region.end - region.start) } else { 0 }
+}
+
+// The values of one copy's own attributes, and of the lists that it inherits.
+pub spec fn attribute_values_there(item: Item, destination: Destination) -> Int {
+  list_bytes = destination.default_acl_bytes else 0
+  overhead.value_bytes(item.attributes) + match item.kind {
+    :symlink(_) => 0
+    :folder => 2 * list_bytes
+    else => list_bytes
+  }
 }
 
 pub fn Plan.new(method: Method, destination: Destination) -> Plan {
