@@ -81,6 +81,9 @@ fn Destination.inodes_for(self, method: Method, item: Item) -> Int {
 // Returns the bytes of the item's attributes that count toward the limit on files.
 fn Destination.charged_bytes(self, method: Method, item: Item) -> i128 {
   claim result >= 0
+  claim if @file_system == :tmpfs {
+    result == method.copies(item) * item.attributes.sum(it => it.name.size + it.value_bytes + 40)
+  }
 
   if @file_system != :tmpfs { return 0 }
   one_copy = item.attributes.sum(attribute => {
@@ -185,6 +188,15 @@ pub fn Plan.add(edit self, item: Item) {
 
 // Returns how much of the limit on files the copy takes.
 pub fn Plan.files(self) -> i128 {
+  claim if @destination.file_system != :tmpfs {
+    result == @items.sum(item => @requested.copies(item))
+  }
+
+  // On a tmpfs, it's the names and then the fewest KiB that hold all the copied attributes.
+  claim if @destination.file_system == :tmpfs {
+    0 <= (result - @items.sum(item => item.names)) * 1024 - @charged_bytes < 1024
+  }
+
   @inodes + (@charged_bytes + tmpfs_bytes_per_file - 1) / tmpfs_bytes_per_file
 }
 
