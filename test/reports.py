@@ -290,3 +290,15 @@ Destination: xfs, 1000000 free, 4096-byte blocks, room for 10 files
 Method   Like   Holes  Links  Data   Overhead  Fits?
 archive  cp -a  kept   kept   4096  9 to 6476  yes: 989428 to spare
 """)
+
+check(
+    "t --fs tmpfs --free 1000000 --max-files 3 --method archive --bytes",
+    {"t/a": "x", "t/b": "x"},
+    0,
+    """\
+Source:      2 files and 1 folder, taking 12288
+Destination: tmpfs, 1000000 free, 4096-byte blocks, room for 3 files
+
+Method   Like   Holes  Links  Data    Overhead  Fits?
+archive  cp -a  kept   kept   8192  18 to 7704  yes: 984104 to spare
+""")
