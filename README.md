@@ -171,7 +171,9 @@ Answers:
   into one folder are the same in upper case. Adding up the size of attributes is only tested.
 - With `--to` and neither `--free` nor `--fs`, a "yes" is within the space that Linux gave as
   available, on a disk that isn't read-only and was taken for a known file system. Reading its type,
-  block size and free inodes is only tested.
+  block size, free inodes and default list is only tested.
+- There's no forecast if Linux says that the `--to` folder is read-only, or that you may not make
+  files in it. That there's none for a folder inside a source is only tested.
 - With good options, the exit code is that of the best answer, or 2 if there's no forecast or the
   report was lost.
 
@@ -210,12 +212,15 @@ Your files:
 - Listing attributes, which is another such file (src/attributes.c). A test makes each of its calls
   fail, and tries it on links and on very long paths.
 - Reading the destination's disk, which is a third (src/disks.c). A test makes each of its calls
-  fail, and makes a disk look read-only.
+  fail, and makes a disk look read-only. Whether you may write in a folder is compared with a real
+  `cp`, for each of its owner's modes.
+- Whether the `--to` folder is inside a source. Drawn folders and links, in many spellings, are
+  compared with `find`.
 - That the C files leave the tree and the destination unchanged. A test compares both, with their
   attributes, before and after, and watches for any file that's opened for writing.
 - The overhead range, which is an estimate. Real copies by `cp` on ext4, and ext4 images with blocks
-  of 1, 4 and 64 KiB, land inside it, with and without attributes. Other file systems aren't tested,
-  and nor is rsync.
+  of 1, 4 and 64 KiB, land inside it, with and without attributes. So do copies into folders with
+  default lists. Other file systems aren't tested, and nor is rsync.
 
 ## Which file systems were really tried
 - ext4: `--to` on a mounted disk, and real copies and images, with and without `--fs ext4`. Images

@@ -152,8 +152,10 @@ fn check_outside(folder: cli.File, all: [Source]) {
 fn make_forecast(options: Options) -> Forecast {
   // The forecast is for the disk, the methods and the lists that were asked for.
   claim if succeeds and options.to is none { result.destination == options.destination(none) }
-  claim if succeeds and options.to is not none {
-    any disks.examine(_) returned disk { result.destination == options.destination(disk) }
+  claim if succeeds and options.to is some(folder) {
+    any disks.examine(asked) returned disk {
+      identical(asked, folder.path()) and result.destination == options.destination(disk)
+    }
   }
 
   claim if succeeds {
