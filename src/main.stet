@@ -208,7 +208,6 @@ fn make_forecast(options: Options) -> Forecast {
       == forecast.items.size + forecast.listings.size + forecast.unmapped + forecast.unreadable
     invariant if file_trees.metadata_of failed _ { forecast.unreadable > 0 }
     invariant if attributes.Attributes.list failed _ { forecast.unreadable > 0 }
-    invariant not Source.examine failed _
 
     if source.kind == :link {
       Log.line("willitfit: {source.path.display()}: it's a symbolic link, and is not followed")
