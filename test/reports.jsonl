@@ -29,3 +29,11 @@
 {"args": ["home/photos", "--to", "home/photos/..", "--fs", "xfs", "--free", "1000000", "--block-size", "4096", "--max-files", "10", "--method", "archive", "--bytes"], "files": {"home/photos/f": "x"}, "exit": 0, "output": "Source:      1 file and 1 folder, taking 8192\nDestination: xfs, 1000000 free, 4096-byte blocks, room for 10 files\n\nMethod   Like   Holes  Links  Data   Overhead  Fits?\narchive  cp -a  kept   kept   4096  9 to 6476  yes: 989428 to spare\n"}
 {"args": ["t", "--fs", "tmpfs", "--free", "1000000", "--max-files", "3", "--method", "archive", "--bytes"], "files": {"t/a": "x", "t/b": "x"}, "exit": 0, "output": "Source:      2 files and 1 folder, taking 12288\nDestination: tmpfs, 1000000 free, 4096-byte blocks, room for 3 files\n\nMethod   Like   Holes  Links  Data    Overhead  Fits?\narchive  cp -a  kept   kept   8192  18 to 7704  yes: 984104 to spare\n"}
 {"args": ["2025/photos", "2026/photos", "--free", "1000000", "--method", "archive", "--bytes"], "files": {"2025/photos/a": "x", "2026/photos/b": "x"}, "exit": 1, "output": "Source:      2 files and 2 folders, taking 16384\nDestination: 1000000 free, 4096-byte blocks\n\nMethod   Like   Holes  Links  Data     Overhead  Fits?\narchive  cp -a  kept   kept   8192  18 to 13000  no: some of it can't be stored\n\nCan't be stored: 2 names\nWhy        Name\nsame name  2025/photos\nsame name  2026/photos\n"}
+{"args": ["t", "--fs", "btrfs", "--free", "10571", "--method", "archive", "--bytes"], "files": {"t/a": "x"}, "exit": 3, "output": "Source:      1 file and 1 folder, taking 8192\nDestination: btrfs, 10571 free, 4096-byte blocks\n\nMethod   Like   Holes  Links  Data   Overhead  Fits?\narchive  cp -a  kept   kept   4096  9 to 6476  unsure: it depends on the overhead\n"}
+{"args": ["t", "--free", "4118", "--method", "links"], "files": {"t/a": "x", "t/empty": ""}, "exit": 3, "output": "Source:      2 files and 1 folder, taking 8.0 KiB\nDestination: 4.0 KiB free, 4096-byte blocks\n\nMethod  Like       Holes   Links     Data         Overhead  Fits?\nlinks   rsync -aH  filled  kept   4.0 KiB  22 B to 7.5 KiB  unsure: it depends on the overhead\n"}
+{"args": ["b", "a", "a/", "--free", "1000000", "--method", "archive", "--bytes"], "files": {"a/x": "x", "b/y": "x"}, "exit": 0, "output": "Source:      2 files and 2 folders, taking 16384\nDestination: 1000000 free, 4096-byte blocks\n\nMethod   Like   Holes  Links  Data     Overhead  Fits?\narchive  cp -a  kept   kept   8192  18 to 12960  yes: 978848 to spare\n"}
+{"args": ["a", "a/x", "--free", "1000000", "--method", "archive", "--bytes"], "files": {"a/x": "x"}, "exit": 0, "output": "Source:      2 files and 1 folder, taking 12288\nDestination: 1000000 free, 4096-byte blocks\n\nMethod   Like   Holes  Links  Data   Overhead  Fits?\narchive  cp -a  kept   kept   8192  9 to 7708  yes: 984100 to spare\n"}
+{"args": ["a", "./a", "--free", "1000000", "--method", "archive", "--bytes"], "files": {"a/x": "x"}, "exit": 1, "output": "Source:      2 files and 2 folders, taking 16384\nDestination: 1000000 free, 4096-byte blocks\n\nMethod   Like   Holes  Links  Data     Overhead  Fits?\narchive  cp -a  kept   kept   8192  18 to 12960  no: some of it can't be stored\n\nCan't be stored: 2 names\nWhy        Name\nsame name  ./a\nsame name  a\n"}
+{"args": ["y/photos", "x/Photos", "what?", "--fs", "exfat", "--free", "1000000", "--block-size", "4096", "--method", "sparse", "--bytes"], "files": {"x/Photos/a": "x", "y/photos/b": "x", "what?": "x"}, "exit": 1, "output": "Source:      3 files and 2 folders, taking 20480\nDestination: exfat, 1000000 free, 4096-byte blocks, no holes, no hard links, no symbolic links\n\nMethod  Like   Holes   Links   Data    Overhead  Fits?\nsparse  cp -r  filled  split  12288  18 to 9124  no: some of it can't be stored\n\nCan't be stored: 3 names\nWhy         Name\nbad name    what?\ncase clash  x/Photos\ncase clash  y/photos\n"}
+{"args": ["12:30.txt", "--fs", "fat32", "--free", "1000000", "--max-file-size", "4", "--method", "plain", "--bytes"], "files": {"12:30.txt": "hello"}, "exit": 1, "output": "Source:      1 file and 0 folders, taking 4096\nDestination: fat32, 1000000 free, 32768-byte blocks, files up to 4, no holes, no hard links, no symbolic links\n\nMethod  Like      Holes   Links   Data  Overhead  Fits?\nplain   rsync -a  filled  split  32768  0 to 200  no: a file is too large\n\nAbove the size limit: 1 file\nSize  File\n   5  .\n\nSwelling under plain: 1 file\nGrowth  Here  There  Why            File\n 28672  4096  32768  larger blocks  .\n"}
+{"args": ["t", "--to", "notes", "--fs", "xfs", "--free", "1000000", "--block-size", "4096", "--max-files", "10"], "files": {"t/a": "x", "notes": "x"}, "exit": 2, "output": "", "error_has": "notes"}
