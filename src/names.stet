@@ -7,14 +7,15 @@ import ./ranking { Listed }
 
 // One name for something. Each hard link is a name of its own.
 pub data Name {
-  path: List<u8>,  // from its listing's folder
+  path: List<u8>,  // after its listing's prefix
   kind: FileKind,
-  attribute_bytes: i128 = 0,  // its own, as ext4 packs them
+  may_be_renamed: Bool = false,  // A lone source's copy may be given any name.
+  attribute_bytes: i128 = 0,     // its own, as ext4 packs them
 }
 
-// All the names that go in one folder. If they're the sources, `folder` is empty, and each has the
-// path that was typed. A lone source has none, since its copy may be given any name.
-pub data Listing { folder: List<u8>, names: List<Name>, is_of_sources: Bool = false }
+// All the names that go in one folder. `prefix` is how their paths begin, such as "photos/2026/".
+// The sources needn't have one in common, so each of their names has its whole path.
+pub data Listing { prefix: List<u8> = [], names: List<Name>, is_of_sources: Bool = false }
 
 pub fn last_part(path: [u8]) -> [u8] {
   claim path.ends_with(result) and not result.has('/')
@@ -69,7 +70,9 @@ spec fn reason_for(name: Name, listing: Listing, destination: Destination) -> Re
     return :special_file
   }
 
-  if is_fat(destination) and is_bad(name.spelling()) { return :bad_name }
+  if is_fat(destination) and not name.may_be_renamed and is_bad(name.spelling()) {
+    return :bad_name
+  }
 
   alike =
     listing.names.count(other => upper_chars(other.spelling()) == upper_chars(name.spelling()))
@@ -104,7 +107,7 @@ pub spec fn loses_nothing(listing: Listing, destination: Destination) -> Bool {
         or every before in 0..at { listing.names[before].spelling() != name.spelling() })
       and if is_fat(destination) {
         name.kind is not (:pipe | :socket | :char_device | :block_device)
-          and not is_bad(name.spelling())
+          and (name.may_be_renamed or not is_bad(name.spelling()))
           and every before in 0..at {
             upper_chars(listing.names[before].spelling()) != upper_chars(name.spelling())
           }
@@ -141,16 +144,13 @@ pub fn Listing.refusals(self, destination: Destination) -> List<Refusal> {
   refusals
 }
 
-fn Listing.path_of(self, name: Name) -> List<u8> {
-  if name.path.is_empty() { return ['.'] }
-  if @folder.is_empty() { name.path } else { concat([@folder, "/", name.path]) }
-}
+fn Listing.path_of(self, name: Name) -> List<u8> { concat([@prefix, name.path]) }
 
 fn Name.first_reason(self, clashes: Bool, is_repeated: Bool, destination: Destination) -> Reason? {
   if @kind == :link and not destination.has_symlinks { return :symlink }
   if destination.is_fat() {
     if @kind is :pipe | :socket | :char_device | :block_device { return :special_file }
-    if is_bad_on_fat(@spelling()) { return :bad_name }
+    if not @may_be_renamed and is_bad_on_fat(@spelling()) { return :bad_name }
     if clashes { return :case_clash }
   }
 

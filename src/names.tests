@@ -9,7 +9,7 @@ fn disk(file_system: FileSystem?) -> Destination {
 fn named(path: [u8], kind: FileKind = :file) -> Name { Name { path, kind } }
 
 fn refused(destination: Destination, names: [Name], is_of_sources: Bool = false) -> List<Text> {
-  Listing { folder: [], names, is_of_sources }.refusals(destination)
+  Listing { names, is_of_sources }.refusals(destination)
     .map(refusal => "{refusal.path.utf8_lossy()}: {refusal.reason.text}")
 }
 
@@ -91,11 +91,11 @@ test "inherited lists leave less of ext4's block for a name's own attributes" {
     == ["{largest + 1}: large attributes"]
 }
 
-test "the source is judged by what it is" {
-  expect refused(disk(:fat32), [named("", :folder)]) == []
-  expect refused(disk(:fat32), [named("", :pipe)]) == [".: special file"]
-  expect refused(disk(:ext4), [Name { ..named(""), attribute_bytes: 5000 }])
-    == [".: large attributes"]
+test "a lone source is judged by what it is" {
+  lone = Name { ..named("."), may_be_renamed: true }
+  expect refused(disk(:fat32), [Name { ..lone, kind: :folder }]) == []
+  expect refused(disk(:fat32), [Name { ..lone, kind: :pipe }]) == [".: special file"]
+  expect refused(disk(:ext4), [Name { ..lone, attribute_bytes: 5000 }]) == [".: large attributes"]
 }
 
 test "a FAT judges each of several sources by the last part of its path" {

@@ -6,9 +6,15 @@ import system { FileKind }
 import unix { FileInfo, Metadata }
 import ./names
 
-// `shown` is what was typed, less any slashes at the end. It's empty for a lone source, whose copy
-// may be given any name. `kind` is what it was when it was gathered.
-pub data Source { path: Path, shown: List<u8> = [], kind: FileKind = :unknown }
+// A lone source's copy may be given any name, so paths start below it. One of several keeps its
+// name, and its paths begin with what was typed, less any slashes at the end.
+pub type Role = alone | one_of_several(typed: List<u8>)
+
+// `kind` is what it was when it was gathered.
+pub data Source { path: Path, role: Role, kind: FileKind = :unknown }
+
+// Where a name is in its source. A path starts at the source, and leaves it out.
+pub type Place = itself | below(path: [u8])
 
 pub data Unusable { source: Text, problem: Text }
 
@@ -28,40 +34,40 @@ pub fn gather(files: [cli.File]) -> List<Source> {
   var sources = List<Source>(), seen = Set<(List<u8>, FileKind)>()
   for file in files {
     source = if files.size == 1 {
-      Source { path: file.path() }
+      Source { path: file.path(), role: :alone }
     } else {
       one_of_several(file.path(), file.text())
     }
 
     kind = source.examine().kind
-    if seen.add((source.shown, kind)) { sources.push(Source { ..source, kind }) }
+    if seen.add((source.shown(), kind)) { sources.push(Source { ..source, kind }) }
   }
 
-  sources.sort_by(source => (source.shown.split('/').list(), source.kind != :link))
+  sources.sort_by(source => (source.shown().split('/').list(), source.kind != :link))
   sources
 }
 
 fn one_of_several(path: Path, typed: Str) -> Source {
-  claim if succeeds { not result.is_alone() }
+  claim if succeeds { result.role is :one_of_several(_) }
 
-  shown = system.raw_name_bytes(typed.trim_end_chars("/"))
-  if names.last_part(shown) is [] | ['.'] | ['.', '.'] {
+  trimmed = system.raw_name_bytes(typed.trim_end_chars("/"))
+  if names.last_part(trimmed) is [] | ['.'] | ['.', '.'] {
     fail Unusable { source: typed, problem: "each of several sources needs a name of its own" }
   }
 
-  Source { path, shown }
+  Source { path, role: :one_of_several(trimmed) }
 }
 
-pub fn Source.is_alone(self) -> Bool { @shown.is_empty() }
-
-// Returns the name that its copy has to have.
-pub fn Source.name(self) -> [u8] { names.last_part(@shown) }
+// Returns the length of the name that its copy has to have, or 0 if it may have any.
+pub fn Source.name_bytes(self) -> Size {
+  if @role is :one_of_several(typed) { names.last_part(typed).size } else { 0 }
+}
 
 // As for cp -a, a source that's a link is only followed if it was typed with a slash at the end.
 pub fn Source.examine(self) -> Metadata {
   claim if succeeds { file_details.metadata returned some(_) }
   claim if FileInfo.check_access returned :failed(_) { fails }
-  claim if succeeds and not @is_alone() and result.kind is :file | :folder {
+  claim if succeeds and @role is :one_of_several(_) and result.kind is :file | :folder {
     any FileInfo.check_access(path, access) returned _ {
       identical(path, @path) and access == :read
     }
@@ -73,7 +79,7 @@ pub fn Source.examine(self) -> Metadata {
 
   // The walk wouldn't fail for these, since it opens few files, and a folder that can't be entered
   // may still be listed.
-  if not @is_alone() {
+  if @role is :one_of_several(_) {
     if metadata.kind is :file | :folder { @check_access(:read) }
     if metadata.kind == :folder { @check_access(:execute) }
   }
@@ -83,26 +89,53 @@ pub fn Source.examine(self) -> Metadata {
 
 fn Source.check_access(self, access: unix.Access) {
   if FileInfo.check_access(@path, access) is :failed(reason) {
-    fail io.Error { path: @show(""), reason }
+    fail io.Error { path: @show(:itself), reason }
   }
 }
 
-// `below` is the path from the source, which is empty for the source itself.
-pub fn Source.path_of(self, below: [u8]) -> List<u8> {
-  if @is_alone() { return below }
-  if below.is_empty() { @shown } else { concat([@shown, "/", below]) }
+// Returns the source's own path, as the report gives it.
+pub fn Source.shown(self) -> [u8] {
+  match @role {
+    :alone => "."
+    :one_of_several(typed) => typed
+  }
 }
 
-pub fn Source.show(self, below: [u8]) -> Text {
-  if not @is_alone() { return system.decode_file_name(@path_of(below)) }
-  if below.is_empty() { "." } else { system.decode_file_name(below) }
+// The same, for a path from the source.
+pub fn Source.shown_below(self, path: [u8]) -> List<u8> {
+  match @role {
+    :alone => path
+    :one_of_several(typed) => concat([typed, "/", path])
+  }
 }
 
+pub fn Source.show(self, place: Place) -> Text {
+  match place {
+    :itself => system.decode_file_name(@shown())
+    :below(path) => system.decode_file_name(@shown_below(path))
+  }
+}
+
+// A lone source keeps the path that was typed, since "." wouldn't say what's wrong.
 pub fn Source.own_error(self, e: io.Error) -> io.Error {
-  if @is_alone() { e } else { io.Error { ..e, path: @show("") } }
+  match @role {
+    :alone => e
+    :one_of_several(_) => io.Error { ..e, path: @show(:itself) }
+  }
 }
 
 // `e` has a path from the source.
 pub fn Source.error_below(self, e: io.Error) -> io.Error {
-  if @is_alone() { e } else { io.Error { ..e, path: "{@show("")}/{e.path}" } }
+  match @role {
+    :alone => e
+    :one_of_several(_) => io.Error { ..e, path: "{@show(:itself)}/{e.path}" }
+  }
+}
+
+// The C files take an empty path for the source itself.
+pub fn Place.path_for_c(self) -> [u8] {
+  match self {
+    :itself => ""
+    :below(path) => path
+  }
 }

@@ -9,7 +9,7 @@ import ./copying { Identity, Item, Kind }
 import ./holes
 import ./names { Listing, Name }
 import ./overhead
-import ./sources { Source }
+import ./sources { Place, Source }
 
 pub type Finding =
   | item(Item)
@@ -27,45 +27,39 @@ const usual_block_bytes = 4096
 // An item with several hard links waits here until the walk has met its names in every source.
 type Linked = Map<Identity, Item>
 
-// Names wait here until the walk leaves their folder, since a later one may clash with them. The
-// sources' own names all go in one folder, so they wait until the end.
+// Names wait here until the walk leaves their folder, since a later one may clash with them.
 type OpenFolders {
   wants_names: Bool,
-  names_by_path: Map<List<u8>, List<Name>> = Map(),  // from the source that's being walked
-  source_names: List<Name> = [],
+  names_by_prefix: Map<List<u8>, List<Name>> = Map(),  // such as "a/b/", from the current source
 }
 
 fn name_for(path: [u8], metadata: Metadata, item: Item) -> Name {
   Name { path, kind: metadata.kind, attribute_bytes: overhead.packed_bytes(item.attributes) }
 }
 
-fn OpenFolders.add(edit self, source: Source, below: [u8], metadata: Metadata, item: Item) {
-  if below.is_empty() {
-    return @source_names.push(name_for(source.shown, metadata, item))
-  }
-
+fn OpenFolders.add(edit self, path: [u8], metadata: Metadata, item: Item) {
   if not @wants_names { return }
 
-  (folder, spelling) = match below.cut_last('/') {
-    (above, some(last)) => (above, last)
-    (_, none) => (below[..0], below)
-  }
-
-  @names_by_path.get_or_insert(folder, []).push(name_for(spelling, metadata, item))
+  spelling = names.last_part(path)
+  prefix = path[..path.size - spelling.size]
+  @names_by_prefix.get_or_insert(prefix, []).push(name_for(spelling, metadata, item))
 }
 
-fn OpenFolders.close(edit self, source: Source, folder: [u8], report: fn(Finding)) {
-  inside = @names_by_path.swap_remove(folder) else return
-  report(:listing(Listing { folder: source.path_of(folder), names: inside }))
+fn OpenFolders.close(edit self, source: Source, prefix: [u8], report: fn(Finding)) {
+  inside = @names_by_prefix.swap_remove(prefix) else return
+  report(:listing(Listing { prefix: source.shown_below(prefix), names: inside }))
 }
 
 // The walk never leaves the source, nor a folder that it loses track of.
 fn OpenFolders.close_all(edit self, source: Source, report: fn(Finding)) {
-  for folder in @names_by_path.keys() { @close(source, folder, report) }
+  for prefix in @names_by_prefix.keys() { @close(source, prefix, report) }
 }
 
-// What has to be kept from one source to the next.
-pub type Survey { linked: Linked, open: OpenFolders }
+pub type Survey {
+  linked: Linked,
+  open: OpenFolders,
+  source_names: List<Name> = [],  // They all go in one folder, so they wait until the end.
+}
 
 // With `wants_names`, each name below a source is also reported in a listing, if it was examined.
 pub fn Survey.new(wants_names: Bool) -> Survey {
@@ -74,7 +68,7 @@ pub fn Survey.new(wants_names: Bool) -> Survey {
 
 // Reports what had to wait for the last source: the listing of the sources, and hard links.
 pub fn Survey.finish(self, report: fn(Finding)) {
-  report(:listing(Listing { folder: [], names: @open.source_names, is_of_sources: true }))
+  report(:listing(Listing { names: @source_names, is_of_sources: true }))
   for _, item in @linked { report(:item(item)) }
 }
 
@@ -82,31 +76,34 @@ pub fn Survey.finish(self, report: fn(Finding)) {
 pub fn Survey.walk(edit self, source: Source, report: fn(Finding)) {
   top = source.examine()
   var problem: Text? = none
-  meet(source, "", top, edit @linked, edit @open, finding => match finding {
-    :attributes_unreadable(_, why) if not source.is_alone() => problem = why
+  @meet(source, :itself, top, finding => match finding {
+    :attributes_unreadable(_, why) if source.role is :one_of_several(_) => problem = why
     else => report(finding)
   })
 
   if problem is some(why) {
-    fail sources.Unusable { source: source.show(""), problem: "can't read its attributes: {why}" }
+    fail sources.Unusable {
+      source: source.show(:itself),
+      problem: "can't read its attributes: {why}",
+    }
   }
 
   if top.kind == :folder {
-    walk_below(source, edit @linked, edit @open, report) catch e { fail source.own_error(e) }
+    @walk_below(source, report) catch e { fail source.own_error(e) }
   }
 
   @open.close_all(source, report)
 }
 
-fn walk_below(source: Source, edit linked: Linked, edit open: OpenFolders, report: fn(Finding)) {
+fn Survey.walk_below(edit self, source: Source, report: fn(Finding)) {
   folder = io.Folder.open_to_read(source.path)
   before_listing = file_details.metadata_of(folder)
   file_trees.walk_in(folder, entry => {
     match entry.event {
-      :found(_) => visit(source, entry, edit linked, edit open, report)
+      :found(_) => @visit(source, entry, report)
       :failed(e) => report(unreadable(source, entry, e))
       :leaving(found) => {
-        open.close(source, entry.relative_path, report)
+        @open.close(source, concat([entry.relative_path, "/"]), report)
         leave(source, entry, found, report)
       }
     }
@@ -115,7 +112,7 @@ fn walk_below(source: Source, edit linked: Linked, edit open: OpenFolders, repor
   })
 
   if has_changed(before_listing, file_details.metadata_of(folder)) {
-    report(:unreadable(io.Error { path: source.show(""), reason: :changed }))
+    report(:unreadable(io.Error { path: source.show(:itself), reason: :changed }))
   }
 }
 
@@ -149,16 +146,10 @@ spec fn names_met(linked: Linked, seen: Metadata) -> Int {
   linked.get((seen.device, seen.inode))?.names else 0
 }
 
-fn visit(
-  source: Source,
-  entry: file_trees.WalkEntry,
-  edit linked: Linked,
-  edit open: OpenFolders,
-  report: fn(Finding),
-) {
+fn Survey.visit(edit self, source: Source, entry: file_trees.WalkEntry, report: fn(Finding)) {
   // A name is only taken for a hard link to an earlier file if it has the same device and inode.
   claim every key: (Int, Int) {
-    linked.get(key) == (old linked).get(key) or any file_trees.metadata_of(_) returned found {
+    @linked.get(key) == (old @linked).get(key) or any file_trees.metadata_of(_) returned found {
       found is some(seen) and key == (seen.device, seen.inode) and may_have_other_names(seen)
     }
   }
@@ -166,7 +157,7 @@ fn visit(
   // And then it always is, and adds one name to that file.
   claim every file_trees.metadata_of(_) returned found {
     if found is some(seen) and may_have_other_names(seen) {
-      names_met(linked, seen) == names_met(old linked, seen) + 1
+      names_met(@linked, seen) == names_met(old @linked, seen) + 1
     }
   }
 
@@ -175,59 +166,71 @@ fn visit(
   }
 
   metadata = found else return  // It's gone, and its folder will be reported as changed.
-  meet(source, entry.relative_path, metadata, edit linked, edit open, report)
+  @meet(source, :below(entry.relative_path), metadata, report)
 }
 
-// Counts one name. `below` is its path from the source, which is empty for the source itself.
-fn meet(
-  source: Source,
-  below: [u8],
-  metadata: Metadata,
-  edit linked: Linked,
-  edit open: OpenFolders,
-  report: fn(Finding),
-) {
+// Counts one name.
+fn Survey.meet(edit self, source: Source, place: Place, metadata: Metadata, report: fn(Finding)) {
   // A source is matched up as any other name is, and a file keeps the data that it was first given.
   claim every key: (Int, Int) {
-    linked.get(key) == (old linked).get(key)
+    @linked.get(key) == (old @linked).get(key)
       or (key == (metadata.device, metadata.inode) and may_have_other_names(metadata))
   }
 
   claim if may_have_other_names(metadata) {
-    names_met(linked, metadata) == names_met(old linked, metadata) + 1
+    names_met(@linked, metadata) == names_met(old @linked, metadata) + 1
   }
 
-  claim every key, earlier in old linked { linked.get(key)?.kind == earlier.kind }
+  claim every key, earlier in old @linked { @linked.get(key)?.kind == earlier.kind }
 
   identity = (metadata.device, metadata.inode)
   has_links = metadata.kind != :folder and metadata.links > 1
-  if has_links and edit linked.get(identity) is some(item) {
+  if has_links and edit @linked.get(identity) is some(item) {
     item.names += 1
-    if below.is_empty() {
-      item.source_names += 1
-      item.source_name_bytes += source.name().size
-    } else {
-      item.name_bytes += names.last_part(below).size
-    }
-
-    open.add(source, below, metadata, item)
+    note_name(source, place, metadata, edit item, edit @source_names, edit @open)
   } else {
-    item = describe(source, below, metadata, report)
-    open.add(source, below, metadata, item)
-    if has_links { linked[identity] = item } else { report(:item(item)) }
+    var item = describe(source, place, metadata, report)
+    note_name(source, place, metadata, edit item, edit @source_names, edit @open)
+    if has_links { @linked[identity] = item } else { report(:item(item)) }
   }
 }
 
-fn describe(source: Source, below: [u8], metadata: Metadata, report: fn(Finding)) -> Item {
+// Adds a name's length to its item, and keeps the name for its listing.
+fn note_name(
+  source: Source,
+  place: Place,
+  metadata: Metadata,
+  edit item: Item,
+  edit source_names: List<Name>,
+  edit open: OpenFolders,
+) {
+  match place {
+    :itself => {
+      item.source_names += 1
+      item.source_name_bytes += source.name_bytes()
+      name = name_for(source.shown(), metadata, item)
+      source_names.push(Name { ..name, may_be_renamed: source.role is :alone })
+    }
+    :below(path) => {
+      item.name_bytes += names.last_part(path).size
+      open.add(path, metadata, item)
+    }
+  }
+}
+
+// Returns an item with one name, which has yet to be noted.
+fn describe(source: Source, place: Place, metadata: Metadata, report: fn(Finding)) -> Item {
   // The system is asked for this name's attributes, and the item has just those.
   claim Attributes.list.calls.size == 1
   claim before Attributes.list(asked_source, asked_below) {
-    asked_source == system.raw_name_bytes(source.path.display()) and asked_below == below
+    asked_source == system.raw_name_bytes(source.path.display())
+      and if place is :below(path) { asked_below == path } else { asked_below.is_empty() }
   }
 
   claim every Attributes.list returned listed { result.attributes == listed }
 
-  path = source.show(below)
+  path = source.show(place)
+  below = place.path_for_c()
   attributes = Attributes.list(system.raw_name_bytes(source.path.display()), below) catch e {
     report(:attributes_unreadable(path, e.message))
     List<Attribute>()
@@ -250,9 +253,7 @@ fn describe(source: Source, below: [u8], metadata: Metadata, report: fn(Finding)
     kind,
     on_disk: i128(metadata.blocks) * stat_block_bytes,
     source_block_size: metadata.block_size.clamp(stat_block_bytes, usual_block_bytes),
-    source_names: Int(below.is_empty()),
-    source_name_bytes: if below.is_empty() { source.name().size } else { 0 },
-    name_bytes: names.last_part(below).size,
+    name_bytes: 0,
     attributes,
   }
 }

@@ -11,7 +11,7 @@ fn walk(all: [Source], wants_names: Bool, report: fn(Finding)) {
   whole.finish(report)
 }
 
-fn alone(path: Path) -> List<Source> { [Source { path }] }
+fn alone(path: Path) -> List<Source> { [Source { path, role: :alone }] }
 
 fn findings(source: Path) -> List<Text> { findings_in(alone(source)) }
 
@@ -238,19 +238,19 @@ test "each name is in its own folder's listing, with its file's attributes" {
   walk(alone("top"), true, finding => if finding is :listing(listing) {
     shown =
       listing.names.map(name => "{name.path.utf8_lossy()} {name.kind.name} {name.attribute_bytes}")
-    lines.push("{listing.folder.utf8_lossy()}/: {shown.join(", ")}")
+    lines.push("{listing.prefix.utf8_lossy()}: {shown.join(", ")}")
   })
 
   expect lines == [
     "sub/deep/: b file 0",
     "sub/: again file 320, deep folder 0, z file 0",
-    "/: a file 320, sub folder 0, tube pipe 0",
-    "/:  folder 0",
+    ": a file 320, sub folder 0, tube pipe 0",
+    ": . folder 0",
   ]
 }
 
 fn several(paths: [Path]) -> List<Source> {
-  paths.map(path => Source { path, shown: system.raw_name_bytes(path.display()) })
+  paths.map(path => Source { path, role: :one_of_several(system.raw_name_bytes(path.display())) })
 }
 
 test "hard links are matched across sources, and a source may be one of them" {
