@@ -72,27 +72,38 @@ pub fn Survey.finish(self, report: fn(Finding)) {
   for _, item in @linked { report(:item(item)) }
 }
 
+// Why something's attributes couldn't be read, or its holes mapped. It's counted without them.
+data Problems { attributes: Text? = none, holes: Text? = none }
+
+fn Problems.report(self, source: Source, place: Place, report: fn(Finding)) {
+  if @attributes is some(why) { report(:attributes_unreadable(source.show(place), why)) }
+  if @holes is some(why) { report(:unmapped(source.show(place), why)) }
+}
+
 // Fails only if `source` itself can't be read. No link below it is followed.
 pub fn Survey.walk(edit self, source: Source, report: fn(Finding)) {
   top = source.examine()
-  var problem: Text? = none
-  @meet(source, :itself, top, finding => match finding {
-    :attributes_unreadable(_, why) if source.role is :one_of_several(_) => problem = why
-    else => report(finding)
-  })
-
-  if problem is some(why) {
-    fail sources.Unusable {
-      source: source.show(:itself),
-      problem: "can't read its attributes: {why}",
-    }
-  }
-
+  @meet_source(source, top, report)
   if top.kind == :folder {
     @walk_below(source, report) catch e { fail source.own_error(e) }
   }
 
   @open.close_all(source, report)
+}
+
+// If one of several sources can't be read, a report on the rest could pass for one on the whole
+// copy. So its attributes have to be readable too, while a lone source's only make the answer
+// "unsure".
+fn Survey.meet_source(edit self, source: Source, metadata: Metadata, report: fn(Finding)) {
+  var problems = @meet(source, :itself, metadata, report)
+  fatal: Text? = if source.role is :one_of_several(_) { problems.attributes.take() } else { none }
+  problems.report(source, :itself, report)
+  if fatal is some(why) {
+    fail sources.Unusable {
+      source: source.show(:itself),
+      problem: "can't read its attributes: {why}",
+    }
+  }
 }
 
 fn Survey.walk_below(edit self, source: Source, report: fn(Finding)) {
@@ -166,11 +177,18 @@ fn Survey.visit(edit self, source: Source, entry: file_trees.WalkEntry, report: 
   }
 
   metadata = found else return  // It's gone, and its folder will be reported as changed.
-  @meet(source, :below(entry.relative_path), metadata, report)
+  place = Place.below(entry.relative_path)
+  @meet(source, place, metadata, report).report(source, place, report)
 }
 
-// Counts one name.
-fn Survey.meet(edit self, source: Source, place: Place, metadata: Metadata, report: fn(Finding)) {
+// Counts one name. A file is only examined under its first, so a later one has no problems.
+fn Survey.meet(
+  edit self,
+  source: Source,
+  place: Place,
+  metadata: Metadata,
+  report: fn(Finding),
+) -> Problems {
   // A source is matched up as any other name is, and a file keeps the data that it was first given.
   claim every key: (Int, Int) {
     @linked.get(key) == (old @linked).get(key)
@@ -188,11 +206,13 @@ fn Survey.meet(edit self, source: Source, place: Place, metadata: Metadata, repo
   if has_links and edit @linked.get(identity) is some(item) {
     item.names += 1
     note_name(source, place, metadata, edit item, edit @source_names, edit @open)
-  } else {
-    var item = describe(source, place, metadata, report)
-    note_name(source, place, metadata, edit item, edit @source_names, edit @open)
-    if has_links { @linked[identity] = item } else { report(:item(item)) }
+    return Problems {}
   }
+
+  var (item, problems) = describe(source, place, metadata)
+  note_name(source, place, metadata, edit item, edit @source_names, edit @open)
+  if has_links { @linked[identity] = item } else { report(:item(item)) }
+  problems
 }
 
 // Adds a name's length to its item, and keeps the name for its listing.
@@ -219,7 +239,7 @@ fn note_name(
 }
 
 // Returns an item with one name, which has yet to be noted.
-fn describe(source: Source, place: Place, metadata: Metadata, report: fn(Finding)) -> Item {
+fn describe(source: Source, place: Place, metadata: Metadata) -> (Item, Problems) {
   // The system is asked for this name's attributes, and the item has just those.
   claim Attributes.list.calls.size == 1
   claim before Attributes.list(asked_source, asked_below) {
@@ -227,19 +247,19 @@ fn describe(source: Source, place: Place, metadata: Metadata, report: fn(Finding
       and if place is :below(path) { asked_below == path } else { asked_below.is_empty() }
   }
 
-  claim every Attributes.list returned listed { result.attributes == listed }
+  claim every Attributes.list returned listed { result.0.attributes == listed }
 
-  path = source.show(place)
+  var problems = Problems {}
   below = place.path_for_c()
   attributes = Attributes.list(system.raw_name_bytes(source.path.display()), below) catch e {
-    report(:attributes_unreadable(path, e.message))
+    problems.attributes = e.message
     List<Attribute>()
   }
 
   kind: Kind = match metadata.kind {
     :file | :unknown => {
       mapping = holes.map_file(source.path, below, metadata)
-      if mapping.problem is some(problem) { report(:unmapped(path, problem)) }
+      problems.holes = take mapping.problem
       :file(take mapping.map)
     }
     :folder => :folder
@@ -247,8 +267,8 @@ fn describe(source: Source, place: Place, metadata: Metadata, report: fn(Finding
     :pipe | :socket | :char_device | :block_device => :special
   }
 
-  Item {
-    path,
+  item = Item {
+    path: source.show(place),
     identity: (metadata.device, metadata.inode),
     kind,
     on_disk: i128(metadata.blocks) * stat_block_bytes,
@@ -256,4 +276,6 @@ fn describe(source: Source, place: Place, metadata: Metadata, report: fn(Finding
     name_bytes: 0,
     attributes,
   }
+
+  (item, problems)
 }
