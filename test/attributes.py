@@ -2,27 +2,22 @@
 """Forecasts real trees that have extended attributes."""
 import errno
 import os
-import re
 import resource
 import shutil
-import subprocess
-import sys
 
-from trees import NOT_FOLLOWED, PAGE, acl, build_meddler, is_on_ext4, run
+import meddler
+from harness import PAGE, ask, expect_only_link_warnings, is_on_ext4, method_rows, run, skip
+from xattrs import acl
 
 LONG = b"x" * 300  # This takes a block.
 
 
-def ask(source, *options, env=None):
-    command = [os.environ["PROGRAM"], source, *options]
-    return subprocess.run(command, capture_output=True, text=True, timeout=60, env=env)
-
-
 def high_overhead(source, env=None):
     ran = ask(source, "--free=1P", "--bytes", "--method=archive", env=env)
-    assert ran.returncode == 0, ran
-    assert re.fullmatch(NOT_FOLLOWED * os.path.islink(source), ran.stderr), ran
-    return int(re.search(r" to (\d+) +yes", ran.stdout)[1])
+    row = method_rows(ran)["archive"]
+    assert (ran.returncode, row.answer) == (0, "yes"), ran
+    expect_only_link_warnings(ran, [source])
+    return row.high
 
 
 def bury(name, levels):
@@ -123,19 +118,15 @@ def check_odd_paths():
 def check_failures():
     """Fails each call that attributes.c makes, in turn."""
     def meddling(at, **settings):
-        open("calls", "w").close()
-        settings = {f"MEDDLE_{name.upper()}": str(value) for name, value in settings.items()}
-        chosen = {"MEDDLE_IN": "/src.attributes.", "MEDDLE_AT": str(at)}
-        return {**os.environ, "LD_PRELOAD": "./meddle.so", **chosen, **settings}
+        return meddler.environment("attributes", at, **settings)
 
-    build_meddler()
+    meddler.build()
     open("file", "w").close()
     os.setxattr("file", "user.a", LONG)
     bury("file", 21)
     os.setxattr("deep", "user.a", LONG)
     whole = high_overhead("deep", meddling(0))
-    with open("calls") as file:
-        calls = file.read().split()
+    calls = meddler.calls()
     assert set(calls) == {"llistxattr", "lgetxattr", "open", "openat"}
 
     for at, call in enumerate(calls):
@@ -152,9 +143,7 @@ def check_failures():
 
 
 if not is_on_ext4():
-    with open(os.environ["SKIP_FILE"], "w") as reason:
-        reason.write("this needs ext4 with 4 KiB blocks, to know what attributes it can hold")
-    sys.exit()
+    skip("this needs ext4 with 4 KiB blocks, to know what attributes it can hold")
 
 check_file_server()
 check_shared_folder()

@@ -5,7 +5,8 @@ import os
 import re
 import subprocess
 
-from trees import build_meddler, run
+import meddler
+from harness import ask, run
 
 KNOWN = {name: name for name in ("ext4", "xfs", "btrfs", "tmpfs", "exfat")} | {"vfat": "fat32"}
 UNKNOWN = "unknown file system"
@@ -16,12 +17,9 @@ DROP_RIGHTS = ["setpriv", "--inh-caps=-all", "--bounding-set=-dac_override,-dac_
 UNPRIVILEGED = DROP_RIGHTS if os.geteuid() == 0 else []
 
 
-def ask(source, folder, *more, prefix=(), **meddling):
-    env = {f"MEDDLE_{name.upper()}": str(value) for name, value in meddling.items()}
-    if meddling:
-        env |= {"LD_PRELOAD": "./meddle.so", "MEDDLE_IN": "/src.disks."}
-    command = [*prefix, os.environ["PROGRAM"], source, "--to", folder, "--bytes", *more]
-    return subprocess.run(command, capture_output=True, text=True, timeout=30, env=os.environ | env)
+def ask_to(source, folder, *more, prefix=(), **meddling):
+    env = meddler.environment("disks", **meddling) if meddling else None
+    return ask(source, "--to", folder, "--bytes", *more, prefix=prefix, env=env)
 
 
 def destination(ran):
@@ -36,7 +34,7 @@ def check_disk(folder):
     """Other programs change a real disk's free space at any time, so check_figures has that."""
     disk = os.statvfs(folder)
     mounted_as = run("findmnt", "-no", "FSTYPE", "-T", os.path.realpath(folder)).split()[-1]
-    ran = ask("tree", folder)
+    ran = ask_to("tree", folder)
     if not os.access(folder, os.W_OK):
         return expect_refusal(ran, NO_WRITING)
 
@@ -48,7 +46,7 @@ def check_disk(folder):
 
 def check_figures():
     """The space and inodes are those that the program's own call got, less the part for root."""
-    _, block_size, free, room = destination(ask("tree", ".", at=1))
+    _, block_size, free, room = destination(ask_to("tree", ".", at=1))
     with open("figures") as file:
         available_blocks, free_inodes = map(int, file.read().split())
     assert (free, room or 0) == (available_blocks * block_size, free_inodes)
@@ -65,7 +63,7 @@ def check_modes():
         for mode in [owner << 6 | rest for owner in range(8) for rest in (0, 0o77)]:
             os.mkdir("box")
             os.chmod("box", mode)
-            ran = ask("tree/file", "box", prefix=prefix)
+            ran = ask_to("tree/file", "box", prefix=prefix)
             copied = subprocess.run([*prefix, "cp", "tree/file", "box"], capture_output=True)
             if copied.returncode == 0:
                 assert destination(ran)
@@ -81,7 +79,7 @@ os.mkfifo("pipe")
 os.mkdir(b"odd\xff")
 for name, target in {"link": "/dev", "dangling": "nowhere", "loop": "loop"}.items():
     os.symlink(target, name)
-build_meddler()
+meddler.build()
 
 for folder in filter(os.path.isdir, (".", b"odd\xff", "link", "/dev/shm", "/dev", "/proc")):
     check_disk(folder)
@@ -90,39 +88,39 @@ check_modes()
 
 for folder, code in {"nowhere": errno.ENOENT, "dangling": errno.ENOENT, "loop": errno.ELOOP,
                      "tree/file": errno.ENOTDIR, "pipe": errno.ENOTDIR}.items():
-    expect_refusal(ask("tree", folder), os.strerror(code))
+    expect_refusal(ask_to("tree", folder), os.strerror(code))
 
 # The calls are open, fstatvfs, fstat, statx, faccessat and getxattr.
-expect_refusal(ask("tree", ".", at=0, errno=errno.EACCES), os.strerror(errno.EACCES))
-expect_refusal(ask("tree", ".", at=1, errno=errno.EIO), os.strerror(errno.EIO))
-expect_refusal(ask("tree", ".", at=1, read_only=1), "it's mounted read-only")
-expect_refusal(ask("tree", ".", at=2, errno=errno.EIO), os.strerror(errno.EIO))
-assert destination(ask("tree", ".", at=3, errno=errno.ENOSYS))[0] == UNKNOWN
+expect_refusal(ask_to("tree", ".", at=0, errno=errno.EACCES), os.strerror(errno.EACCES))
+expect_refusal(ask_to("tree", ".", at=1, errno=errno.EIO), os.strerror(errno.EIO))
+expect_refusal(ask_to("tree", ".", at=1, read_only=1), "it's mounted read-only")
+expect_refusal(ask_to("tree", ".", at=2, errno=errno.EIO), os.strerror(errno.EIO))
+assert destination(ask_to("tree", ".", at=3, errno=errno.ENOSYS))[0] == UNKNOWN
 for code in (errno.EACCES, errno.EIO):
     problem = f"can't make files in it: {os.strerror(code)}"
-    expect_refusal(ask("tree", ".", at=4, errno=code), problem)
+    expect_refusal(ask_to("tree", ".", at=4, errno=code), problem)
     problem = f"can't read its default access control list: {os.strerror(code)}"
-    expect_refusal(ask("tree", ".", at=5, errno=code), problem)
-assert destination(ask("tree", ".", at=5, errno=errno.ENOTSUP))
+    expect_refusal(ask_to("tree", ".", at=5, errno=code), problem)
+assert destination(ask_to("tree", ".", at=5, errno=errno.ENOTSUP))
 
 # A link with a slash is still followed when it lies in the destination's folder.
 os.mkdir("there")
 os.symlink("../tree", "there/source")
-assert ask("there/source/", "there").stdout.startswith("Source:      1 file and 1 folder")
+assert ask_to("there/source/", "there").stdout.startswith("Source:      1 file and 1 folder")
 
 # A folder that can't be written in is refused, even if every figure is typed.
 os.mkdir("stick", 0o555)
 for typed in ([], ["--fs=ext4", "--free=1G", "--block-size=4K", "--max-files=9"]):
-    expect_refusal(ask("tree", "stick", *typed, prefix=UNPRIVILEGED), NO_WRITING)
+    expect_refusal(ask_to("tree", "stick", *typed, prefix=UNPRIVILEGED), NO_WRITING)
 
 # So is one in a source, even where the walk couldn't find it.
 os.makedirs("home/private/backup")
 os.chmod("home/private", 0o100)
-ran = ask("home", "home/private/backup", prefix=UNPRIVILEGED)
+ran = ask_to("home", "home/private/backup", prefix=UNPRIVILEGED)
 os.chmod("home/private", 0o700)
 expect_refusal(ran, "the source home can't be copied into itself")
 
 # Or where only the walk could. As after a bind mount, this folder's path doesn't show where it is.
 os.mkdir("mounted")
-ran = ask("home", "mounted", at=1, run="mv mounted home && mkdir mounted")
+ran = ask_to("home", "mounted", at=1, run="mv mounted home && mkdir mounted")
 expect_refusal(ran, "the source home can't be copied into itself")

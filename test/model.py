@@ -5,10 +5,10 @@ import os
 import random
 import re
 import shutil
-import subprocess
 
-from trees import NOT_FOLLOWED, PAGE, SUBFOLDERS
-from trees import attributes, draw_attributes, is_on_ext4, make_tree, set_attributes
+from harness import PAGE, ask, expect_only_link_warnings, flags, is_on_ext4, method_rows
+from trees import SUBFOLDERS, make_tree
+from xattrs import attributes, draw_attributes, set_attributes
 
 METHODS = ["plain", "links", "sparse", "archive"]
 KEEP_HOLES, KEEP_LINKS = {"sparse", "archive"}, {"links", "archive"}
@@ -115,23 +115,22 @@ def check_list(out, title, scored, top, prefix):
 
 def check(files, options, sources=WHOLE):
     """Returns each method's least and most need, the exit code, and each method's data."""
-    flags = [f"--{name}" if it is True else f"--{name}={it}" for name, it in options.items()]
+    ran = ask(*sources, "--bytes", *flags(options))
     if options.get("fs") in ("fat32", "exfat"):
         options = {**options, "no-holes": True, "no-hard-links": True, "no-symlinks": True}
-    command = [os.environ["PROGRAM"], *sources, "--bytes", *flags]
-    ran = subprocess.run(command, capture_output=True, text=True)
-    rows = re.findall(r"^(\w+) .* (\d+) +(\d+) to (\d+) +(\w+): (.+)", ran.stdout, re.M)
+    rows = method_rows(ran)
     methods = [options["method"]] if "method" in options else METHODS
-    assert [row[0] for row in rows] == methods, ran
-    assert re.fullmatch(NOT_FOLLOWED * sum(map(os.path.islink, sources)), ran.stderr), ran
+    assert list(rows) == methods, ran
+    expect_only_link_warnings(ran, sources)
 
     needs = {}
-    for method, data, low, high, *said in rows:
-        assert int(data) == sum(data_bytes(*each, method, options) for each in files), ran
-        needs[method] = (int(data) + int(low), int(data) + int(high))
-        assert tuple(said) == verdict(files, method, options, sources, *needs[method]), ran
+    for method, row in rows.items():
+        assert row.data == sum(data_bytes(*each, method, options) for each in files), ran
+        needs[method] = (row.data + row.low, row.data + row.high)
+        expected = verdict(files, method, options, sources, *needs[method])
+        assert (row.answer, row.reason) == expected, ran
 
-    best = next(word for word in EXIT_CODES if any(row[-2] == word for row in rows))
+    best = next(word for word in EXIT_CODES if any(row.answer == word for row in rows.values()))
     assert ran.returncode == EXIT_CODES[best], ran
 
     top, limit = options.get("top", 10), options.get("max-file-size", float("inf"))
@@ -141,7 +140,7 @@ def check(files, options, sources=WHOLE):
     check_list(ran.stdout, r"Swelling under \w+", swollen, top, prefix)
     oversized = [(file.size, file) for file, _ in files if file.size > limit]
     check_list(ran.stdout, "Above the size limit", oversized, top, prefix)
-    return needs, ran.returncode, [int(row[1]) for row in rows]
+    return needs, ran.returncode, [row.data for row in rows.values()]
 
 
 def draw_options(rng, files, sources=WHOLE, **disk):

@@ -5,9 +5,9 @@ import random
 import re
 import shutil
 import stat
-import subprocess
 
-from trees import NOT_FOLLOWED, acl, is_on_ext4
+from harness import ask, expect_only_link_warnings, flags, is_on_ext4
+from xattrs import acl
 
 PIECES = [*(piece.encode() for piece in [*"aAaAéÉß.- :\\\t", "SS", "ss", "😀"]), b"\x80", b"\xff"]
 REASONS = ["symbolic link", "special file", "bad name", "case clash", "same name"]
@@ -99,9 +99,7 @@ def shown(path):
 
 def check(sources, options):
     """Returns the reasons that came up."""
-    flags = [f"--{name}" if it is True else f"--{name}={it}" for name, it in options.items()]
-    command = [os.environ["PROGRAM"], *sources, "--free=1P", "--method=plain", *flags]
-    ran = subprocess.run(command, capture_output=True, text=True, timeout=30)
+    ran = ask(*sources, "--free=1P", "--method=plain", *flags(options))
 
     judged = [each for it in sorted(sources) for each in judge(it, set(sources) - {it}, options)]
     refused = sorted((each for each in judged if each[1]), key=lambda each: each[0])
@@ -110,7 +108,7 @@ def check(sources, options):
     if "symbolic link" in reasons:
         verdict = "no: it needs symbolic links"
     assert ran.returncode == int(bool(refused)) and verdict in ran.stdout, ran
-    assert re.fullmatch(NOT_FOLLOWED * sum(map(os.path.islink, sources)), ran.stderr), ran
+    expect_only_link_warnings(ran, sources)
 
     pattern = r"^Can't be stored: (?:the first \d+ of )?(\d+) names?\n((?:.+\n)*)"
     section = re.search(pattern, ran.stdout, re.M)

@@ -3,9 +3,8 @@
 import os
 import random
 import shutil
-import subprocess
 
-from trees import run
+from harness import ask, run
 
 
 def make_folders(rng):
@@ -35,8 +34,7 @@ def spell(rng, links_to):
 def check(sources, to):
     """Returns whether `to` is in a source. find follows a source that's a link just as cp does."""
     is_inside = run("find", *sources, "-samefile", f"{to}/") != ""
-    command = [os.environ["PROGRAM"], *sources, "--to", to]
-    ran = subprocess.run(command, capture_output=True, text=True, timeout=30)
+    ran = ask(*sources, "--to", to)
     if is_inside:
         assert (ran.returncode, ran.stdout) == (2, ""), ran
         assert to in ran.stderr and "can't be copied into itself" in ran.stderr, ran

@@ -4,10 +4,9 @@ import errno
 import os
 import re
 import shutil
-import subprocess
-import sys
 
-from trees import build_meddler
+import meddler
+from harness import ask, method_rows, skip
 
 SIZE, CHUNK = 1 << 30, 1 << 16
 FILE = "work/tree/sub/file"
@@ -51,22 +50,14 @@ def forecast(source, at, changed_folder=None, **meddling):
     The answer has to be "yes", unless there's a `changed_folder`, which has to be named last.
     """
     make_file()
-    open("calls", "w").close()
-    settings = {f"MEDDLE_{name.upper()}": str(value) for name, value in meddling.items()}
-    settings["MEDDLE_IN"] = "/src.holes."
-    ran = subprocess.run(
-        [os.environ["PROGRAM"], source, "--free=1P", "--bytes", "--method=archive"],
-        env={**os.environ, "LD_PRELOAD": "./meddle.so", "MEDDLE_AT": str(at), **settings},
-        capture_output=True, text=True, timeout=30,
-    )
+    env = meddler.environment("holes", at, **meddling)
+    ran = ask(source, "--free=1P", "--bytes", "--method=archive", env=env)
     warning = f'willitfit: "{changed_folder}": it has changed since it was read\n'
     assert ran.returncode == (3 if changed_folder else 0), ran
     assert ran.stderr.endswith(warning) == bool(changed_folder), ran
     unmapped = ran.stderr.removesuffix(warning)
     assert ("Unmapped:    1 file, counted as full" in ran.stdout) == (unmapped != ""), ran
-    with open("calls") as calls:
-        data = re.search(r"^archive .* (\d+) +\d+ to ", ran.stdout, re.M)[1]
-        return int(data), unmapped, calls.read().split()
+    return method_rows(ran)["archive"].data, unmapped, meddler.calls()
 
 
 def expect_full(what, source, at, reason=None, **meddling):
@@ -117,11 +108,9 @@ def check(source):
 
 make_file()
 if os.stat(FILE).st_blocks * 512 >= SIZE:
-    with open(os.environ["SKIP_FILE"], "w") as skipped:
-        skipped.write("this file system has no holes")
-    sys.exit()
+    skip("this file system has no holes")
 
-build_meddler()
+meddler.build()
 check("work/tree")
 check(FILE)
 

@@ -6,9 +6,10 @@ import random
 import re
 import shutil
 import subprocess
-import sys
 
-from trees import PAGE, acl, draw_attributes, is_on_ext4, make_tree, run, set_attributes
+from harness import PAGE, ask, is_on_ext4, method_rows, run, skip
+from trees import make_tree
+from xattrs import acl, draw_attributes, set_attributes
 
 CP_OPTIONS = {
     "plain": ["-r", "--sparse=never"],
@@ -18,22 +19,21 @@ CP_OPTIONS = {
 }
 
 
-def ask(block_size, *options, sources=("tree",)):
-    command = [os.environ["PROGRAM"], "--free=1P", "--bytes", f"--block-size={block_size}"]
-    return subprocess.run([*command, *sources, *options], capture_output=True, text=True)
+def ask_with_blocks(block_size, *options, sources=("tree",)):
+    return ask("--free=1P", "--bytes", f"--block-size={block_size}", *sources, *options)
 
 
 def forecast(block_size, *options, sources=("tree",)):
-    """Returns each method's data, low overhead and high overhead."""
-    ran = ask(block_size, *options, sources=sources)
-    rows = re.findall(r"^(\w+) .* (\d+) +(\d+) to (\d+) +yes", ran.stdout, re.M)
-    assert ran.returncode == 0 and len(rows) == 4, ran
-    return {name: tuple(map(int, numbers)) for name, *numbers in rows}
+    """Returns each method's row."""
+    ran = ask_with_blocks(block_size, *options, sources=sources)
+    rows = method_rows(ran)
+    assert ran.returncode == 0 and [row.answer for row in rows.values()] == ["yes"] * 4, ran
+    return rows
 
 
 def expect_in_range(what, used, row):
-    data, low, high = row
-    assert data + low <= used <= data + high, f"{what} took {used}, but the forecast was {row}"
+    is_in_range = row.data + row.low <= used <= row.data + row.high
+    assert is_in_range, f"{what} took {used}, but the forecast was {row}"
 
 
 def used_by_cp(method, options, copy="copy"):
@@ -206,7 +206,7 @@ def check_largest_attributes():
             used = empty - free_in_image(1024, "-O", "^ea_inode", "-d", "tree")
         except subprocess.CalledProcessError as e:
             assert "space to store extended attribute" in e.stderr, e.stderr
-            assert "large attributes  file\n" in ask(1024, "--fs=ext4").stdout, sizes
+            assert "large attributes  file\n" in ask_with_blocks(1024, "--fs=ext4").stdout, sizes
         else:
             expect_in_range(f"attributes of {sizes}", used, forecast(1024, "--fs=ext4")["archive"])
         os.remove("tree/file")
@@ -226,16 +226,15 @@ def check_reserved():
     with open("tree/reserved", "rb") as file:
         file.read()
     for block_size, row in unread.items():
-        data, _, high = forecast(block_size)["archive"]
-        expect_in_range(f"once it was read, with blocks of {block_size}, it", data + high, row)
+        now = forecast(block_size)["archive"]
+        most = now.data + now.high
+        expect_in_range(f"once it was read, with blocks of {block_size}, it", most, row)
     shutil.rmtree("tree")
 
 
 os.environ["PATH"] += ":/usr/sbin:/sbin"
 if not is_on_ext4():
-    with open(os.environ["SKIP_FILE"], "w") as reason:
-        reason.write("this needs ext4 with 4 KiB blocks, to know what du should say")
-    sys.exit()
+    skip("this needs ext4 with 4 KiB blocks, to know what du should say")
 
 for seed in range(4):
     print("seed", seed)

@@ -6,11 +6,9 @@ be pasted in. The owner's own files come and go with the tickets, so no test rea
 """
 import json
 import os
-import subprocess
-import sys
 import tempfile
 
-from trees import is_on_ext4
+from harness import ask, is_on_ext4, skip
 
 
 def check(case):
@@ -19,16 +17,13 @@ def check(case):
             os.makedirs(os.path.dirname(f"{folder}/{path}"), exist_ok=True)
             with open(f"{folder}/{path}", "w") as file:
                 file.write(text)
-        command = [os.environ["PROGRAM"], *case["args"]]
-        ran = subprocess.run(command, cwd=folder, capture_output=True, text=True, timeout=30)
+        ran = ask(*case["args"], cwd=folder)
     assert (ran.returncode, ran.stdout) == (case["exit"], case["output"]), ran
     assert case["error_has"] in ran.stderr if "error_has" in case else ran.stderr == "", ran
 
 
 if not is_on_ext4():
-    with open(os.environ["SKIP_FILE"], "w") as reason:
-        reason.write("this needs ext4 with 4 KiB blocks, to know what the source takes")
-    sys.exit()
+    skip("this needs ext4 with 4 KiB blocks, to know what the source takes")
 
 with open(os.path.join(os.path.dirname(__file__), "reports.jsonl")) as cases:
     for line in cases:

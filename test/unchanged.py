@@ -4,12 +4,12 @@ import ctypes
 import hashlib
 import os
 import random
-import re
 import stat
 import struct
-import subprocess
 
-from trees import NOT_FOLLOWED, attributes, draw_attributes, is_on_ext4, make_tree, set_attributes
+from harness import ask, expect_only_link_warnings, is_on_ext4
+from trees import make_tree
+from xattrs import attributes, draw_attributes, set_attributes
 
 # inotify's events. A file that's opened for writing is reported, even if nothing is written.
 OPENED = 0x20
@@ -68,20 +68,21 @@ def contents(paths):
     return hashes
 
 
-def ask(source, *options):
-    ran = subprocess.run([os.environ["PROGRAM"], source, *options], capture_output=True, timeout=30)
-    assert ran.stdout.startswith(b"Source:"), ran
-    assert re.fullmatch(NOT_FOLLOWED * ("link" in ran.args), ran.stderr.decode()), ran
+def expect_report(sources, *options):
+    ran = ask(*sources, *options)
+    assert ran.stdout.startswith("Source:"), ran
+    expect_only_link_warnings(ran, sources)
 
 
 def ask_in_every_way():
-    ask("tree", "--free=1P")
-    ask("tree", "--free=0", "--no-holes", "--no-hard-links", "--max-file-size=1", "--max-files=1")
-    ask("link/", "--free=1P", "--method=archive")
-    ask("tree/hollow", "--free=1P")
-    ask("tree", "--to=there")
-    ask("tree", "link", "tree/hollow", "tree/pipe", "--to=there")
-    ask("tree", "--to=link-there", "--fs=fat32")
+    limits = ["--no-holes", "--no-hard-links", "--max-file-size=1", "--max-files=1"]
+    expect_report(["tree"], "--free=1P")
+    expect_report(["tree"], "--free=0", *limits)
+    expect_report(["link/"], "--free=1P", "--method=archive")
+    expect_report(["tree/hollow"], "--free=1P")
+    expect_report(["tree"], "--to=there")
+    expect_report(["tree", "link", "tree/hollow", "tree/pipe"], "--to=there")
+    expect_report(["tree"], "--to=link-there", "--fs=fat32")
 
 
 paths = [file.paths[0] for file in make_tree(random.Random(0))] + ["tree/hollow"]
