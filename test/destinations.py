@@ -11,6 +11,7 @@ from harness import ask, run
 KNOWN = {name: name for name in ("ext4", "xfs", "btrfs", "tmpfs", "exfat")} | {"vfat": "fat32"}
 UNKNOWN = "unknown file system"
 NO_WRITING = f"can't make files in it: {os.strerror(errno.EACCES)}"
+CALLS = ["open", "fstatvfs", "fstat", "statx", "faccessat", "getxattr"]  # those of disks.c
 
 # A command that starts with this is bound by modes, even if it's run by root.
 DROP_RIGHTS = ["setpriv", "--inh-caps=-all", "--bounding-set=-dac_override,-dac_read_search"]
@@ -44,9 +45,16 @@ def check_disk(folder):
     assert name != UNKNOWN or (ran.returncode != 0 and "yes:" not in ran.stdout), ran
 
 
+def check_real_disks():
+    os.mkdir(b"odd\xff")
+    os.symlink("/dev", "link")
+    for folder in filter(os.path.isdir, (".", b"odd\xff", "link", "/dev/shm", "/dev", "/proc")):
+        check_disk(folder)
+
+
 def check_figures():
     """The space and inodes are those that the program's own call got, less the part for root."""
-    _, block_size, free, room = destination(ask_to("tree", ".", at=1))
+    _, block_size, free, room = destination(ask_to("tree", ".", at=CALLS.index("fstatvfs")))
     with open("figures") as file:
         available_blocks, free_inodes = map(int, file.read().split())
     assert (free, room or 0) == (available_blocks * block_size, free_inodes)
@@ -73,54 +81,80 @@ def check_modes():
             run("rm", "-r", "box")
 
 
+def check_typed_figures():
+    """A folder that can't be written in is refused, even if every figure is typed."""
+    os.mkdir("stick", 0o555)
+    for typed in ([], ["--fs=ext4", "--free=1G", "--block-size=4K", "--max-files=9"]):
+        expect_refusal(ask_to("tree", "stick", *typed, prefix=UNPRIVILEGED), NO_WRITING)
+
+
+def check_what_is_no_folder():
+    os.symlink("nowhere", "dangling")
+    os.symlink("loop", "loop")
+    os.mkfifo("pipe")
+    for folder, code in {"nowhere": errno.ENOENT, "dangling": errno.ENOENT, "loop": errno.ELOOP,
+                         "tree/file": errno.ENOTDIR, "pipe": errno.ENOTDIR}.items():
+        expect_refusal(ask_to("tree", folder), os.strerror(code))
+
+
+def check_failures():
+    """Fails each call that disks.c makes, in turn."""
+    def failing(call, code):
+        return ask_to("tree", ".", at=CALLS.index(call), errno=code)
+
+    expect_refusal(failing("open", errno.EACCES), os.strerror(errno.EACCES))
+    expect_refusal(failing("fstatvfs", errno.EIO), os.strerror(errno.EIO))
+    expect_refusal(failing("fstat", errno.EIO), os.strerror(errno.EIO))
+    assert destination(failing("statx", errno.ENOSYS))[0] == UNKNOWN
+    for code in (errno.EACCES, errno.EIO):
+        why = os.strerror(code)
+        expect_refusal(failing("faccessat", code), f"can't make files in it: {why}")
+        problem = f"can't read its default access control list: {why}"
+        expect_refusal(failing("getxattr", code), problem)
+
+    assert destination(failing("getxattr", errno.ENOTSUP))
+    assert meddler.calls() == CALLS, meddler.calls()
+
+
+def check_read_only():
+    ran = ask_to("tree", ".", at=CALLS.index("fstatvfs"), read_only=1)
+    expect_refusal(ran, "it's mounted read-only")
+
+
+def check_link_in_destination():
+    """A link with a slash is still followed when it lies in the destination's folder."""
+    os.mkdir("there")
+    os.symlink("../tree", "there/source")
+    assert ask_to("there/source/", "there").stdout.startswith("Source:      1 file and 1 folder")
+
+
+def check_inside_a_source():
+    """The program has two checks for this, and each of these folders gets past one of them."""
+    problem = "the source home can't be copied into itself"
+
+    # The walk can't find this one.
+    os.makedirs("home/private/backup")
+    os.chmod("home/private", 0o100)
+    ran = ask_to("home", "home/private/backup", prefix=UNPRIVILEGED)
+    os.chmod("home/private", 0o700)
+    expect_refusal(ran, problem)
+
+    # As after a bind mount, this one's path doesn't show where it is.
+    os.mkdir("mounted")
+    move = "mv mounted home && mkdir mounted"
+    expect_refusal(ask_to("home", "mounted", at=CALLS.index("fstatvfs"), run=move), problem)
+
+
 os.mkdir("tree")
 open("tree/file", "w").close()
-os.mkfifo("pipe")
-os.mkdir(b"odd\xff")
-for name, target in {"link": "/dev", "dangling": "nowhere", "loop": "loop"}.items():
-    os.symlink(target, name)
 meddler.build()
 
-for folder in filter(os.path.isdir, (".", b"odd\xff", "link", "/dev/shm", "/dev", "/proc")):
-    check_disk(folder)
+check_real_disks()
 check_figures()
 check_modes()
-
-for folder, code in {"nowhere": errno.ENOENT, "dangling": errno.ENOENT, "loop": errno.ELOOP,
-                     "tree/file": errno.ENOTDIR, "pipe": errno.ENOTDIR}.items():
-    expect_refusal(ask_to("tree", folder), os.strerror(code))
-
-# The calls are open, fstatvfs, fstat, statx, faccessat and getxattr.
-expect_refusal(ask_to("tree", ".", at=0, errno=errno.EACCES), os.strerror(errno.EACCES))
-expect_refusal(ask_to("tree", ".", at=1, errno=errno.EIO), os.strerror(errno.EIO))
-expect_refusal(ask_to("tree", ".", at=1, read_only=1), "it's mounted read-only")
-expect_refusal(ask_to("tree", ".", at=2, errno=errno.EIO), os.strerror(errno.EIO))
-assert destination(ask_to("tree", ".", at=3, errno=errno.ENOSYS))[0] == UNKNOWN
-for code in (errno.EACCES, errno.EIO):
-    problem = f"can't make files in it: {os.strerror(code)}"
-    expect_refusal(ask_to("tree", ".", at=4, errno=code), problem)
-    problem = f"can't read its default access control list: {os.strerror(code)}"
-    expect_refusal(ask_to("tree", ".", at=5, errno=code), problem)
-assert destination(ask_to("tree", ".", at=5, errno=errno.ENOTSUP))
-
-# A link with a slash is still followed when it lies in the destination's folder.
-os.mkdir("there")
-os.symlink("../tree", "there/source")
-assert ask_to("there/source/", "there").stdout.startswith("Source:      1 file and 1 folder")
-
-# A folder that can't be written in is refused, even if every figure is typed.
-os.mkdir("stick", 0o555)
-for typed in ([], ["--fs=ext4", "--free=1G", "--block-size=4K", "--max-files=9"]):
-    expect_refusal(ask_to("tree", "stick", *typed, prefix=UNPRIVILEGED), NO_WRITING)
-
-# So is one in a source, even where the walk couldn't find it.
-os.makedirs("home/private/backup")
-os.chmod("home/private", 0o100)
-ran = ask_to("home", "home/private/backup", prefix=UNPRIVILEGED)
-os.chmod("home/private", 0o700)
-expect_refusal(ran, "the source home can't be copied into itself")
-
-# Or where only the walk could. As after a bind mount, this folder's path doesn't show where it is.
-os.mkdir("mounted")
-ran = ask_to("home", "mounted", at=1, run="mv mounted home && mkdir mounted")
-expect_refusal(ran, "the source home can't be copied into itself")
+check_typed_figures()
+check_what_is_no_folder()
+check_failures()
+check_read_only()
+check_link_in_destination()
+check_inside_a_source()
