@@ -120,7 +120,6 @@ def check_failures():
     def meddling(at, **settings):
         return meddler.environment("attributes", at, **settings)
 
-    meddler.build()
     open("file", "w").close()
     os.setxattr("file", "user.a", LONG)
     bury("file", 21)
@@ -142,12 +141,27 @@ def check_failures():
     run("rm", "-r", "deep")
 
 
+def check_vanishing_source():
+    """A sparse file that's removed as its attributes are listed can't be mapped either."""
+    def stderr(*sources):
+        run("truncate", "-s", "1M", "a", "b")
+        env = meddler.environment("attributes", 0, run="rm a")
+        ran = ask(*sources, "--free=1P", env=env)
+        return ran.returncode, ran.stderr.replace(f": {os.strerror(errno.ENOENT)}\n", "\n")
+
+    unread, unmapped = "can't read its attributes", "can't map its holes"
+    assert stderr("a") == (3, f"willitfit: .: {unread}\nwillitfit: .: {unmapped}\n")
+    assert stderr("a", "b") == (2, f"willitfit: a: {unmapped}\nwillitfit: a: {unread}\n")
+
+
 if not is_on_ext4():
     skip("this needs ext4 with 4 KiB blocks, to know what attributes it can hold")
 
+meddler.build()
 check_file_server()
 check_shared_folder()
 check_tmpfs()
 check_links()
 check_odd_paths()
 check_failures()
+check_vanishing_source()
