@@ -5,8 +5,8 @@ import io
 import system
 import ./blocks { BlockSize, ByteCount }
 import ./copying { Identity }
+import ./destinations { FileCount }
 import ./file_systems { FileSystem }
-import ./plans { FileCount }
 
 // What Linux says of a folder and its disk. It gives the mount's id from 5.8 on.
 pub data Figures {

@@ -1,9 +1,8 @@
 // All that's learned from one walk: a plan for each method, and what the source holds.
 import ./copying { Item, Method }
+import ./destinations { Destination, FileCount, attribute_values_there }
 import ./names { Listing, Refusal }
-import ./plans {
-  Answer, Destination, FileCount, Plan, Verdict, attribute_values_there, bytes_to_copy,
-}
+import ./plans { Answer, Plan, Verdict, bytes_to_copy }
 import ./ranking { Entry, Ranking }
 import ./swelling
 

@@ -4,12 +4,13 @@ import io
 import system
 import ./attributes
 import ./copying { Method }
+import ./destinations { Destination, FileCount }
 import ./disks { Disk }
 import ./file_systems { FileSystem }
 import ./forecast { Forecast }
 import ./holes
 import ./names
-import ./plans { Answer, Destination, FileCount }
+import ./plans { Answer }
 import ./report
 import ./sizes { WrittenBlockSize, WrittenSize }
 import ./sources { Source }

@@ -1,8 +1,8 @@
 // Decides which names a destination can't store.
 import system { FileKind }
 import unicode
+import ./destinations { Destination }
 import ./overhead
-import ./plans { Destination }
 import ./ranking { Listed }
 
 // One name for something. Each hard link is a name of its own.

@@ -1,3 +1,4 @@
+import ./attributes { Attribute }
 import ./samples { attribute, full_file, other_item, sparse_file }
 
 fn plan_for(method: Method, destination: Destination, items: [Item]) -> Plan {

@@ -2,9 +2,10 @@
 import system
 import unicode
 import ./copying { Item }
+import ./destinations { Destination }
 import ./forecast { Forecast }
 import ./names { Refusal }
-import ./plans { Destination, Plan, Verdict }
+import ./plans { Plan, Verdict }
 import ./ranking { Ranking }
 import ./sizes { Style }
 import ./swelling
