@@ -1,6 +1,7 @@
 // All that's learned from one walk: a plan for each method, and what the source holds.
+import ./attribute_costs
 import ./copying { Item, Method }
-import ./destinations { Destination, FileCount, attribute_values_there }
+import ./destinations { Destination, FileCount }
 import ./names { Listing, Refusal }
 import ./plans { Answer, Plan, Verdict, bytes_to_copy }
 import ./ranking { Entry, Ranking }
@@ -152,7 +153,7 @@ pub fn Forecast.answer(self) -> Answer {
   claim if result == :yes { @items.sum(item => bytes_to_copy(item)) <= @destination.free }
   claim if result == :yes {
     @items.sum(item => bytes_to_copy(item))
-        + @items.sum(item => attribute_values_there(item, @destination))
+        + @items.sum(item => attribute_costs.value_bytes_there(item, @destination))
       <= @destination.free
   }
 

@@ -1,16 +1,16 @@
 // Decides which names a destination can't store.
 import system { FileKind }
 import unicode
+import ./attribute_costs { packed_bytes_there }
 import ./destinations { Destination }
-import ./overhead
 import ./ranking { Listed }
 
 // One name for something. Each hard link is a name of its own.
 pub data Name {
   path: List<u8>,  // after its listing's prefix
   kind: FileKind,
-  may_be_renamed: Bool = false,  // A lone source's copy may be given any name.
-  attribute_bytes: i128 = 0,     // its own, as ext4 packs them
+  may_be_renamed: Bool = false,      // A lone source's copy may be given any name.
+  packed_attribute_bytes: i128 = 0,  // its own, as ext4 packs them
 }
 
 // All the names that go in one folder. `prefix` is how their paths begin, such as "photos/2026/".
@@ -56,14 +56,6 @@ spec fn upper_chars(spelling: [u8]) -> [Char] {
   system.decode_file_name(spelling).chars.remaining().map(char => unicode.upper_char(char))
 }
 
-// With its name, an access list's entry takes 32 bytes, and a default list's 36.
-spec fn attribute_bytes_there(name: Name, destination: Destination) -> Int {
-  list_bytes = destination.default_acl_bytes else return name.attribute_bytes
-  name.attribute_bytes
-    + (if name.kind == :link { 0 } else { 32 + list_bytes.round_up(4) })
-    + (if name.kind == :folder { 36 + list_bytes.round_up(4) } else { 0 })
-}
-
 spec fn reason_for(name: Name, listing: Listing, destination: Destination) -> Reason? {
   if name.kind == :link and not destination.has_symlinks { return :symlink }
   if is_fat(destination) and name.kind is not (:file | :folder | :link | :unknown) {
@@ -79,9 +71,8 @@ spec fn reason_for(name: Name, listing: Listing, destination: Destination) -> Re
   if is_fat(destination) and alike > 1 { return :case_clash }
 
   room = max(88, min(destination.block_size, 4096) - 36)
-  if destination.file_system == :ext4 and attribute_bytes_there(name, destination) > room {
-    return :large_attributes
-  }
+  packed = packed_bytes_there(name.packed_attribute_bytes, name.kind, destination)
+  if destination.file_system == :ext4 and packed > room { return :large_attributes }
 
   same = listing.names.count(other => other.spelling() == name.spelling())
   if listing.is_of_sources and same > 1 { :same_name } else { none }
@@ -101,7 +92,7 @@ pub spec fn loses_nothing(listing: Listing, destination: Destination) -> Bool {
   every at, name in listing.names {
     (destination.has_symlinks or name.kind != :link)
       and (destination.file_system != :ext4
-        or attribute_bytes_there(name, destination)
+        or packed_bytes_there(name.packed_attribute_bytes, name.kind, destination)
           <= max(88, min(destination.block_size, 4096) - 36))
       and (not listing.is_of_sources
         or every before in 0..at { listing.names[before].spelling() != name.spelling() })
@@ -154,19 +145,11 @@ fn Name.first_reason(self, clashes: Bool, is_repeated: Bool, destination: Destin
     if clashes { return :case_clash }
   }
 
-  if destination.file_system == :ext4
-      and overhead.passes_one_block(@packed_bytes_at(destination), destination.block_size) {
+  if attribute_costs.are_too_large(@packed_attribute_bytes, @kind, destination) {
     return :large_attributes
   }
 
   if is_repeated { :same_name } else { none }
-}
-
-// Returns the size of its copy's attributes, with those that it inherits.
-fn Name.packed_bytes_at(self, destination: Destination) -> i128 {
-  claim result == attribute_bytes_there(self, destination)
-
-  @attribute_bytes + overhead.packed_bytes(destination.inherited(@kind))
 }
 
 fn is_bad_on_fat(spelling: [u8]) -> Bool {

@@ -73,7 +73,7 @@ test "only ext4 refuses attributes, once they pass one block or 4 KiB" {
   file_system = each(FileSystem.all)
   names = [largest, largest + 1].map(size => Name {
     ..named("{size}"),
-    attribute_bytes: overhead.packed_bytes([attribute("user.a", size)]),
+    packed_attribute_bytes: attribute_costs.packed_bytes([attribute("user.a", size)]),
   })
 
   expect refused(Destination { ..disk(file_system), block_size }, names)
@@ -84,7 +84,7 @@ test "inherited lists leave less of ext4's block for a name's own attributes" {
   (kind, largest) = each((FileKind.link, 4040), (FileKind.file, 3964), (FileKind.folder, 3884))
   names = [largest, largest + 1].map(size => Name {
     ..named("{size}", kind),
-    attribute_bytes: overhead.packed_bytes([attribute("user.a", size)]),
+    packed_attribute_bytes: attribute_costs.packed_bytes([attribute("user.a", size)]),
   })
 
   expect refused(Destination { ..disk(:ext4), default_acl_bytes: 44 }, names)
@@ -95,7 +95,8 @@ test "a lone source is judged by what it is" {
   lone = Name { ..named("."), may_be_renamed: true }
   expect refused(disk(:fat32), [Name { ..lone, kind: :folder }]) == []
   expect refused(disk(:fat32), [Name { ..lone, kind: :pipe }]) == [".: special file"]
-  expect refused(disk(:ext4), [Name { ..lone, attribute_bytes: 5000 }]) == [".: large attributes"]
+  expect refused(disk(:ext4), [Name { ..lone, packed_attribute_bytes: 5000 }])
+    == [".: large attributes"]
 }
 
 test "a FAT judges each of several sources by the last part of its path" {

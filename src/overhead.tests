@@ -1,15 +1,18 @@
+import ./attributes { Attribute }
 import ./copying { Kind }
 import ./samples { attribute, full_file, other_item, sparse_file }
+
+fn disk(block_size: BlockSize) -> Destination { Destination { block_size, free: 0 } }
 
 test "a small file costs a name, and perhaps an inode" {
   item = full_file("notes", 10)
   expect low(:plain, item) == 8 + 5
-  expect high(:plain, item, 4096) == 128 + 4 * 5 + 1024 + 8 + 64
+  expect high(:plain, item, disk(4096)) == 128 + 4 * 5 + 1024 + 8 + 64
 }
 
 test "a folder or a symbolic link may take a whole block" {
-  expect high(:plain, other_item("a", :folder), 131072) == 132 + 1024 + 131072
-  expect high(:plain, other_item("a", :symlink(100)), 4096) == 132 + 1024 + 4096
+  expect high(:plain, other_item("a", :folder), disk(131072)) == 132 + 1024 + 131072
+  expect high(:plain, other_item("a", :symlink(100)), disk(4096)) == 132 + 1024 + 4096
   expect low(:plain, other_item("a", :symlink(100))) == 9 + 100
 }
 
@@ -20,8 +23,8 @@ test "a short symbolic link may cost only its name" {
 
 test "hard links that are kept share an inode, but each has its name" {
   item = full_file("a", 0, names: 3)
-  expect high(:links, item, 4096) == 3 * 132 + 1024
-  expect high(:plain, item, 4096) == 3 * 132 + 3 * 1024
+  expect high(:links, item, disk(4096)) == 3 * 132 + 1024
+  expect high(:plain, item, disk(4096)) == 3 * 132 + 3 * 1024
 }
 
 test "a source's name adds to the high overhead as any other does, and nothing to the low" {
@@ -35,37 +38,37 @@ test "a source's name adds to the high overhead as any other does, and nothing t
     name_bytes: 5 * (3 - sources),
   }
 
-  expect high(method, item, 4096) == high(method, below, 4096)
+  expect high(method, item, disk(4096)) == high(method, below, disk(4096))
   expect low(method, item) == (3 - sources) * (8 + 5)
 }
 
 test "a file in many pieces needs a block to list them, if its holes are kept" {
   item = sparse_file("a", 1000, [(0, 1), (200, 201), (400, 401), (600, 601), (800, 801)])
-  expect high(:sparse, item, 100) == 132 + 1024 + 5 * 8 + 5 * 64 + 100
-  expect high(:plain, item, 100) == 132 + 1024 + 10 * 8 + 64
+  expect high(:sparse, item, disk(100)) == 132 + 1024 + 5 * 8 + 5 * 64 + 100
+  expect high(:plain, item, disk(100)) == 132 + 1024 + 10 * 8 + 64
 }
 
 test "space that's reserved in a hole may be written out" {
   bare = sparse_file("a", 1 << 30, [(0, 4096)])
   reserved = Item { ..bare, on_disk: 4096 + (64 << 20) }
   pieces = (64 << 20) / 4096
-  expect high(:archive, reserved, 4096) - high(:archive, bare, 4096)
+  expect high(:archive, reserved, disk(4096)) - high(:archive, bare, disk(4096))
     == pieces * (4096 + 8 + 64) + 4096
-  expect high(:archive, reserved, 8192) - high(:archive, bare, 8192)
+  expect high(:archive, reserved, disk(8192)) - high(:archive, bare, disk(8192))
     == pieces * (8192 + 8 + 64) + 8192
-  expect high(:plain, reserved, 4096) == high(:plain, bare, 4096)
+  expect high(:plain, reserved, disk(4096)) == high(:plain, bare, disk(4096))
 }
 
 test "reserved space can't fill more than the holes" {
   reserved = Item { ..sparse_file("a", 2 << 20, [(0, 4096)]), on_disk: 5 * 4096 }
   index = 2 * 8 + 5 * 64 + (1 << 20)
-  expect high(:archive, reserved, 1 << 20) == 132 + 1024 + (1 << 20) + index
+  expect high(:archive, reserved, disk(1 << 20)) == 132 + 1024 + (1 << 20) + index
 }
 
 // Returns what the attributes add to the high overhead of a file with one name.
 fn cost_of(attributes: List<Attribute>, block_size: BlockSize = 4096) -> i128 {
   bare = full_file("a", 1)
-  high(:plain, Item { ..bare, attributes }, block_size) - high(:plain, bare, block_size)
+  high(:plain, Item { ..bare, attributes }, disk(block_size)) - high(:plain, bare, disk(block_size))
 }
 
 test "attributes are free while they all fit in the inode, and then take a block" {
@@ -89,7 +92,7 @@ test "attributes count once for each copy, and only in the high overhead" {
   kind = each(Kind.folder, :symlink(9), :special, full_file("a", 1).kind)
   bare = Item { ..other_item("a", kind), names: 3 }
   item = Item { ..bare, attributes: [attribute("user.a", 300)] }
-  expect high(method, item, 4096) - high(method, bare, 4096)
+  expect high(method, item, disk(4096)) - high(method, bare, disk(4096))
     == if method is :links | :archive { 4096 } else { 3 * 4096 }
   expect low(method, item) == low(method, bare)
   expect method.data_bytes(item, 4096) == method.data_bytes(bare, 4096)
@@ -111,7 +114,7 @@ fn file_of(pages: [Page], page_size: BlockSize, is_later: Bool) -> Item {
 }
 
 fn most_need(method: Method, item: Item, block_size: BlockSize) -> i128 {
-  method.data_bytes(item, block_size) + high(method, item, block_size)
+  method.data_bytes(item, block_size) + high(method, item, disk(block_size))
 }
 
 test "reading a file can't turn a yes into a no" (pages: List<Page>, method: Method) {
@@ -126,6 +129,7 @@ test "reading a file can't turn a yes into a no" (pages: List<Page>, method: Met
 test "where inodes take no space, each copy saves its own and no other" {
   method = each(Method.all)
   item = Item { ..full_file("a", 1, names: 3), attributes: [attribute("user.a", each(0, 5000))] }
-  expect high(method, item, 4096) - high(method, item, 4096, inodes_take_space: false)
+  expect high(method, item, disk(4096))
+      - high(method, item, Destination { ..disk(4096), file_system: :ext4 })
     == if method is :links | :archive { 1024 } else { 3 * 1024 }
 }

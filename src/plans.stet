@@ -1,6 +1,7 @@
 // Adds up what a tree needs under one copying method, and decides whether that fits.
+import ./attribute_costs { value_bytes_there }
 import ./copying { Item, Method }
-import ./destinations { Destination, attribute_values_there, tmpfs_bytes_per_file }
+import ./destinations { Destination }
 import ./overhead
 
 pub type Answer = yes | unsure | no
@@ -28,7 +29,7 @@ pub type Plan {
   pub readonly low_overhead: i128 = 0,
   pub readonly high_overhead: i128 = 0,
   inodes: i128 = 0,
-  charged_bytes: i128 = 0,
+  bytes_toward_file_limit: i128 = 0,  // attributes, on a tmpfs
   has_oversized_file: Bool = false,
   has_refused_link: Bool = false,
   has_refused_symlink: Bool = false,
@@ -36,17 +37,18 @@ pub type Plan {
 }
   claim @data == @items.sum(item => @method.data_bytes(item, @destination.block_size))
   claim @low_overhead == @items.sum(item => overhead.low(@method, item))
-  claim @high_overhead == @items.sum(item => @destination.high_overhead(@method, item))
+  claim @high_overhead == @items.sum(item => overhead.high(@method, item, @destination))
   claim @inodes == @items.sum(item => @destination.inodes_for(@method, item))
-  claim @charged_bytes == @items.sum(item => @destination.charged_bytes(@method, item))
+  claim @bytes_toward_file_limit
+    == @items.sum(item => attribute_costs.bytes_toward_file_limit(@method, item, @destination))
   claim @has_oversized_file == @items.any(item => @destination.is_too_large(item))
   claim @has_refused_link == @items.any(item => @destination.refuses_links(@method, item))
   claim @has_refused_symlink == @items.any(item => @destination.refuses_symlink(item))
   claim @method == @destination.effect_of(@requested)
   claim 0 <= @low_overhead <= @high_overhead
   claim @data >= @items.sum(item => bytes_to_copy(item)) and @inodes >= @items.size
-  claim @charged_bytes >= 0
-  claim @high_overhead >= @items.sum(item => attribute_values_there(item, @destination))
+  claim @bytes_toward_file_limit >= 0
+  claim @high_overhead >= @items.sum(item => value_bytes_there(item, @destination))
 
 pub spec fn bytes_to_copy(item: Item) -> Int {
   if item.kind is :file(map) { map.regions.sum(region => region.end - region.start) } else { 0 }
@@ -72,9 +74,9 @@ pub fn Plan.add(edit self, item: Item) {
 
   @data += @method.data_bytes(item, @destination.block_size)
   @low_overhead += overhead.low(@method, item)
-  @high_overhead += @destination.high_overhead(@method, item)
+  @high_overhead += overhead.high(@method, item, @destination)
   @inodes += @destination.inodes_for(@method, item)
-  @charged_bytes += @destination.charged_bytes(@method, item)
+  @bytes_toward_file_limit += attribute_costs.bytes_toward_file_limit(@method, item, @destination)
   if @destination.is_too_large(item) { @has_oversized_file = true }
   if @destination.refuses_links(@method, item) { @has_refused_link = true }
   if @destination.refuses_symlink(item) { @has_refused_symlink = true }
@@ -89,10 +91,10 @@ pub fn Plan.files(self) -> i128 {
 
   // On a tmpfs, it's the names and then the fewest KiB that hold all the copied attributes.
   claim if @destination.file_system == :tmpfs {
-    0 <= (result - @items.sum(item => item.names)) * 1024 - @charged_bytes < 1024
+    0 <= (result - @items.sum(item => item.names)) * 1024 - @bytes_toward_file_limit < 1024
   }
 
-  @inodes + (@charged_bytes + tmpfs_bytes_per_file - 1) / tmpfs_bytes_per_file
+  @inodes + attribute_costs.as_files(@bytes_toward_file_limit)
 }
 
 pub fn Plan.least_need(self) -> i128 { @data + @low_overhead }

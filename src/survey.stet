@@ -4,11 +4,11 @@ import file_trees
 import io
 import system
 import unix { FileInfo, Metadata }
+import ./attribute_costs
 import ./attributes { Attribute, Attributes }
 import ./copying { Identity, Item, Kind }
 import ./holes
 import ./names { Listing, Name }
-import ./overhead
 import ./sources { Place, Source }
 
 pub type Finding =
@@ -34,7 +34,11 @@ type OpenFolders {
 }
 
 fn name_for(path: [u8], metadata: Metadata, item: Item) -> Name {
-  Name { path, kind: metadata.kind, attribute_bytes: overhead.packed_bytes(item.attributes) }
+  Name {
+    path,
+    kind: metadata.kind,
+    packed_attribute_bytes: attribute_costs.packed_bytes(item.attributes),
+  }
 }
 
 fn OpenFolders.add(edit self, path: [u8], metadata: Metadata, item: Item) {

@@ -236,8 +236,10 @@ test "each name is in its own folder's listing, with its file's attributes" {
 
   var lines = List<Text>()
   walk(alone("top"), true, finding => if finding is :listing(listing) {
-    shown =
-      listing.names.map(name => "{name.path.utf8_lossy()} {name.kind.name} {name.attribute_bytes}")
+    shown = listing.names.map(name => {
+      "{name.path.utf8_lossy()} {name.kind.name} {name.packed_attribute_bytes}"
+    })
+
     lines.push("{listing.prefix.utf8_lossy()}: {shown.join(", ")}")
   })
 
