@@ -19,8 +19,8 @@ pub type Identity = (Int, Int)  // a device and an inode number
 
 // One thing in the source tree, however many hard links lead to it.
 pub data Item {
-  path: Text,  // the first of its names
-  identity: Identity? = none,
+  path: Text,          // the first of its names
+  identity: Identity,  // so that the --to folder is known under any path
   kind: Kind,
   on_disk: i128,                        // the space that it takes at the source
   source_block_size: BlockSize = 4096,  // the smallest piece that that space comes in

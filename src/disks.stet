@@ -29,7 +29,7 @@ pub port Disks {
 
 // Whatever is none isn't known, or isn't there.
 pub data Disk {
-  folder: Identity,
+  folder_identity: Identity,
   file_system: FileSystem?,
   free: ByteCount,
   block_size: BlockSize?,
@@ -63,7 +63,7 @@ pub fn examine(folder: Path) -> Disk {
   }
 
   Disk {
-    folder: (figures.device, figures.inode),
+    folder_identity: (figures.device, figures.inode),
     file_system: if figures.mount is some(mount) { mounted_as(mount) } else { none },
     free: as_room(i128(as_room(figures.available_blocks)) * figures.block_size),
     block_size: BlockSize.of(figures.block_size),

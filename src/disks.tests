@@ -37,7 +37,7 @@ test "without the list of mounts, the type is unknown" {
 
 test "there's a limit on files only if the disk counts inodes" {
   expect examined(figures_of_stick) == Disk {
-    folder: (2065, 1),
+    folder_identity: (2065, 1),
     file_system: :fat32,
     free: 16_384_000,
     block_size: 16384,

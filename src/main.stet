@@ -10,6 +10,7 @@ import ./file_systems { FileSystem }
 import ./forecast { Forecast }
 import ./holes
 import ./names
+import ./nesting { Target }
 import ./plans { Answer }
 import ./report
 import ./sizes { WrittenBlockSize, WrittenSize }
@@ -110,6 +111,11 @@ fn Options.destination(self, disk: Disk?) -> Destination {
   }
 }
 
+fn Options.target(self) -> Target? {
+  folder = try @to
+  Target { folder, disk: disks.examine(folder.path()) }
+}
+
 fn record(edit forecast: Forecast, finding: survey.Finding) {
   claim forecast.items == old forecast.items + if finding is :item(item) { [item] } else { [] }
   claim forecast.listings
@@ -132,20 +138,6 @@ fn record(edit forecast: Forecast, finding: survey.Finding) {
     :unreadable(e) => {
       Log.line("willitfit: {e}")
       forecast.add_unreadable()
-    }
-  }
-}
-
-fn copied_into_itself(source: Source, folder: cli.File) -> disks.Unusable {
-  problem = "the source {source.path.display()} can't be copied into itself"
-  disks.Unusable { folder: folder.text(), problem }
-}
-
-// Fails if `folder` is one of the sources, or lies below one.
-fn check_outside(folder: cli.File, all: [Source]) {
-  for source in all {
-    if source.kind == :folder and io.is_within(folder.path(), source.path) {
-      fail copied_into_itself(source, folder)
     }
   }
 }
@@ -198,11 +190,11 @@ fn make_forecast(options: Options) -> Forecast {
   claim if succeeds and file_trees.metadata_of failed _ { result.unreadable > 0 }
   claim if succeeds and attributes.Attributes.list failed _ { result.unreadable > 0 }
 
-  disk: Disk? = if options.to is some(folder) { disks.examine(folder.path()) } else { none }
+  target = options.target()
   all = sources.gather(options.sources)
-  if options.to is some(folder) { check_outside(folder, all) }
+  if target is some(to) { nesting.check_paths(to, all) }
 
-  var forecast = Forecast(options.destination(disk), options.method, options.top)
+  var forecast = Forecast(options.destination(target?.disk), options.method, options.top)
   var whole = Survey(names.may_refuse_any(forecast.destination))
   for source in all {
     invariant record.calls.size
@@ -214,14 +206,7 @@ fn make_forecast(options: Options) -> Forecast {
       Log.line("willitfit: {source.path.display()}: it's a symbolic link, and is not followed")
     }
 
-    // A folder that's mounted in two places has two paths, so check_outside can miss it.
-    var holds_destination = false
-    whole.walk(source, finding => {
-      if finding is :item(item) and item.identity == disk?.folder { holds_destination = true }
-      record(edit forecast, finding)
-    })
-
-    if holds_destination and options.to is some(folder) { fail copied_into_itself(source, folder) }
+    nesting.checked_walk(target, edit whole, source, finding => record(edit forecast, finding))
   }
 
   whole.finish(finding => record(edit forecast, finding))

@@ -10,6 +10,7 @@ pub fn sparse_file(path: Str, size: ByteCount, spans: [(Int, Int)], names: NameC
   regions = spans.map(((start, end)) => Region { start, end })
   Item {
     path,
+    identity: (0, 0),
     kind: :file(DataMap.checked(size, regions) else panic("bad regions")),
     on_disk: spans.sum(((start, end)) => end - start),
     names,
@@ -26,7 +27,7 @@ pub fn full_file(path: Str, size: ByteCount, names: NameCount = 1) -> Item {
 }
 
 pub fn other_item(path: Str, kind: Kind) -> Item {
-  Item { path, kind, on_disk: 0, name_bytes: path.size }
+  Item { path, identity: (0, 0), kind, on_disk: 0, name_bytes: path.size }
 }
 
 pub fn attribute(name: Str, value_bytes: Size) -> Attribute {
