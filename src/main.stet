@@ -16,6 +16,7 @@ import ./report
 import ./sizes { WrittenBlockSize, WrittenSize }
 import ./sources { Source }
 import ./survey { Survey }
+import ./warnings
 
 type Files = List<cli.File> where it.size > 0
 
@@ -124,22 +125,31 @@ fn record(edit forecast: Forecast, finding: survey.Finding) {
   claim forecast.unreadable
     == old forecast.unreadable + Int(finding is :unreadable(_) | :attributes_unreadable(_, _))
 
+  warnings.about_finding(finding)
   match finding {
     :item(item) => forecast.add(item)
     :listing(listing) => forecast.add_listing(listing)
-    :unmapped(path, problem) => {
-      Log.line("willitfit: {path}: can't map its holes: {system.unquoted_line(problem)}")
-      forecast.add_unmapped()
-    }
-    :attributes_unreadable(path, problem) => {
-      Log.line("willitfit: {path}: can't read its attributes: {system.unquoted_line(problem)}")
-      forecast.add_unreadable()
-    }
-    :unreadable(e) => {
-      Log.line("willitfit: {e}")
-      forecast.add_unreadable()
-    }
+    :unmapped(_, _) => forecast.add_unmapped()
+    :attributes_unreadable(_, _) | :unreadable(_) => forecast.add_unreadable()
   }
+}
+
+spec fn findings_in(forecast: Forecast) -> Int {
+  forecast.items.size + forecast.listings.size + forecast.unmapped + forecast.unreadable
+}
+
+fn walk_sources(edit forecast: Forecast, all: [Source], target: Target?) {
+  var whole = Survey(names.may_refuse_any(forecast.destination))
+  for source in all {
+    invariant findings_in(forecast) == findings_in(old forecast) + record.calls.size
+    invariant if file_trees.metadata_of failed _ { forecast.unreadable > 0 }
+    invariant if attributes.Attributes.list failed _ { forecast.unreadable > 0 }
+
+    warnings.about_source(source)
+    nesting.checked_walk(target, edit whole, source, finding => record(edit forecast, finding))
+  }
+
+  whole.finish(finding => record(edit forecast, finding))
 }
 
 fn make_forecast(options: Options) -> Forecast {
@@ -176,10 +186,7 @@ fn make_forecast(options: Options) -> Forecast {
   }
 
   // Each finding that's recorded counts once, and nothing else does.
-  claim if succeeds {
-    record.calls.size
-      == result.items.size + result.listings.size + result.unmapped + result.unreadable
-  }
+  claim if succeeds { record.calls.size == findings_in(result) }
 
   // If a source can't be read, there's no forecast for the rest.
   claim if sources.gather failed _ { fails }
@@ -195,21 +202,7 @@ fn make_forecast(options: Options) -> Forecast {
   if target is some(to) { nesting.check_paths(to, all) }
 
   var forecast = Forecast(options.destination(target?.disk), options.method, options.top)
-  var whole = Survey(names.may_refuse_any(forecast.destination))
-  for source in all {
-    invariant record.calls.size
-      == forecast.items.size + forecast.listings.size + forecast.unmapped + forecast.unreadable
-    invariant if file_trees.metadata_of failed _ { forecast.unreadable > 0 }
-    invariant if attributes.Attributes.list failed _ { forecast.unreadable > 0 }
-
-    if source.kind == :link {
-      Log.line("willitfit: {source.path.display()}: it's a symbolic link, and is not followed")
-    }
-
-    nesting.checked_walk(target, edit whole, source, finding => record(edit forecast, finding))
-  }
-
-  whole.finish(finding => record(edit forecast, finding))
+  walk_sources(edit forecast, all, target)
   forecast
 }
 
