@@ -3,7 +3,7 @@ import ./attribute_costs
 import ./copying { Item, Method }
 import ./destinations { Destination, FileCount }
 import ./names { Listing, Refusal }
-import ./plans { Answer, Plan, Verdict, bytes_to_copy }
+import ./plans { Answer, Naming, Plan, Verdict, bytes_to_copy }
 import ./ranking { Entry, Ranking }
 import ./swelling
 
@@ -125,19 +125,23 @@ pub fn Forecast.add_unmapped(edit self) {
 }
 
 pub fn Forecast.add_unreadable(edit self) {
-  claim @unreadable > 0
   claim identical(self, Forecast { ..old self, unreadable: old @unreadable + 1 })
 
   @unreadable += 1
 }
 
 pub fn Forecast.verdict(self, plan: Plan) -> Verdict {
-  // An unreadable name takes away a yes, and changes nothing else.
-  claim (result.answer == :yes)
-    == (@unreadable == 0 and plan.verdict(true, @refused.offered == 0).answer == :yes)
-  claim (result.answer == :no) == (plan.verdict(true, @refused.offered == 0).answer == :no)
+  spec naming = if @refused.offered == 0 { Naming.all_stored } else { :some_refused }
+  spec if_all_seen = plan.verdict(:all_seen, naming).answer
 
-  plan.verdict(@unreadable == 0, @refused.offered == 0)
+  // An unreadable name takes away a yes, and changes nothing else.
+  claim (result.answer == :yes) == (@unreadable == 0 and if_all_seen == :yes)
+  claim (result.answer == :no) == (if_all_seen == :no)
+
+  plan.verdict(
+    if @unreadable == 0 { :all_seen } else { :some_unseen },
+    if @refused.offered == 0 { :all_stored } else { :some_refused },
+  )
 }
 
 // Returns the best answer that any of the methods gets.
@@ -150,7 +154,6 @@ pub fn Forecast.answer(self) -> Answer {
 
   // Nor is anyone told yes if their bytes, their attributes, the lists that they inherit or their
   // files are more than the disk can take.
-  claim if result == :yes { @items.sum(item => bytes_to_copy(item)) <= @destination.free }
   claim if result == :yes {
     @items.sum(item => bytes_to_copy(item))
         + @items.sum(item => attribute_costs.value_bytes_there(item, @destination))

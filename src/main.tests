@@ -173,12 +173,13 @@ test "however a block size is spelled, it has one meaning or it's refused" with 
   })
 }
 
-const fat32 = "--free 64GB --block-size 32K --max-file-size 4294967295 --no-holes --no-hard-links"
+const typed_limits =
+  "--free 64GB --block-size 32K --max-file-size 4294967295 --no-holes --no-hard-links"
 
 test "a tree without symbolic links fits on a disk that has none" with scenarios {
   with_tree(() => {
-    ran = run_command("top {fat32} --no-symlinks")
-    stdout = run_command("top {fat32}").stdout
+    ran = run_command("top {typed_limits} --no-symlinks")
+    stdout = run_command("top {typed_limits}").stdout
       .replace("no hard links\n", "no hard links, no symbolic links\n")
     expect ran == CommandResult { stdout } and stdout.count("yes: 59.6 GiB to spare") == 4
 

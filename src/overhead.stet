@@ -23,8 +23,6 @@ pub fn low(method: Method, item: Item) -> i128 {
 
 // Returns what a wasteful file system takes.
 pub fn high(method: Method, item: Item, destination: Destination) -> i128 {
-  claim result >= low(method, item)
-
   // Each copy has room for the values of its attributes, and of the lists that it inherits.
   claim result >= low(method, item) + method.copies(item) * value_bytes_there(item, destination)
 

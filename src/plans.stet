@@ -101,9 +101,15 @@ pub fn Plan.least_need(self) -> i128 { @data + @low_overhead }
 
 pub fn Plan.most_need(self) -> i128 { @data + @high_overhead }
 
-// `saw_everything` is false if part of the tree couldn't be read, and so wasn't added.
-// `stores_every_name` is false if the destination can't store one of the tree's names.
-pub fn Plan.verdict(self, saw_everything: Bool, stores_every_name: Bool) -> Verdict {
+// Whatever couldn't be read wasn't added to a plan.
+pub type Coverage = all_seen | some_unseen
+
+// Whether the destination can store the tree's names.
+pub type Naming = all_stored | some_refused
+
+pub fn Plan.verdict(self, coverage: Coverage, naming: Naming) -> Verdict {
+  spec saw_everything = coverage == :all_seen
+  spec stores_every_name = naming == :all_stored
   spec breaks_size_limit = any item in @items {
     item.kind is :file(map) and @destination.max_file_size is some(limit) and map.size > limit
   }
@@ -139,10 +145,10 @@ pub fn Plan.verdict(self, saw_everything: Bool, stores_every_name: Bool) -> Verd
   if @has_oversized_file { return :file_too_large }
   if @has_refused_link { return :links_refused }
   if @has_refused_symlink { return :symlinks_refused }
-  if not stores_every_name { return :names_refused }
+  if naming == :some_refused { return :names_refused }
   if @destination.max_files is some(max_files) and @files() > max_files { return :too_many_files }
   if @least_need() > @destination.free { return :no_room }
-  if not saw_everything { return :partly_unseen }
+  if coverage == :some_unseen { return :partly_unseen }
   if @most_need() > @destination.free { return :tight }
   if @destination.has_unknown_file_system { :unknown_limits } else { :fits }
 }

@@ -23,29 +23,33 @@ test "the verdict changes exactly at the two ends of the range" {
     (most, Verdict.fits),
   )
 
-  expect plan_for(:plain, Destination { ..roomy, free }, items).verdict(true, true) == verdict
+  expect plan_for(:plain, Destination { ..roomy, free }, items).verdict(:all_seen, :all_stored)
+    == verdict
 }
 
 test "a file above the size limit fails every plan, even if it's all holes" {
   method = each(Method.all)
   limited = Destination { ..roomy, max_file_size: 1000 }
-  expect plan_for(method, limited, [sparse_file("a", 1000, [])]).verdict(true, true) == :fits
+  expect plan_for(method, limited, [sparse_file("a", 1000, [])]).verdict(:all_seen, :all_stored)
+    == :fits
   expect plan_for(method, limited, [sparse_file("a", 1001, []), full_file("b", 1)])
-      .verdict(each(true, false), true)
+      .verdict(each(Coverage.all), :all_stored)
     == :file_too_large
 }
 
 test "hard links that are split count against the limit on files" {
   limited = Destination { ..roomy, max_files: 2 }
   items = [other_item("top", :folder), full_file("a", 1, names: 2)]
-  expect plan_for(:links, limited, items).verdict(true, true) == :fits
-  expect plan_for(:plain, limited, items).verdict(true, true) == :too_many_files
+  expect plan_for(:links, limited, items).verdict(:all_seen, :all_stored) == :fits
+  expect plan_for(:plain, limited, items).verdict(:all_seen, :all_stored) == :too_many_files
 }
 
 test "a tree that was only partly seen may fail, but never fits" {
   items = [full_file("a", 1)]
-  expect plan_for(:plain, roomy, items).verdict(false, true) == :partly_unseen
-  expect plan_for(:plain, Destination { ..roomy, free: 0 }, items).verdict(false, true) == :no_room
+  expect plan_for(:plain, roomy, items).verdict(:some_unseen, :all_stored) == :partly_unseen
+  expect plan_for(:plain, Destination { ..roomy, free: 0 }, items)
+      .verdict(:some_unseen, :all_stored)
+    == :no_room
 }
 
 test "a disk without holes fills them, whatever the method" {
@@ -57,35 +61,36 @@ test "a disk without holes fills them, whatever the method" {
 
 test "a disk without hard links fails only a copy that would make one" {
   unlinked = Destination { ..roomy, has_hard_links: false }
-  expect plan_for(:archive, unlinked, [full_file("a", 1, names: 2)]).verdict(true, true)
+  expect plan_for(:archive, unlinked, [full_file("a", 1, names: 2)]).verdict(:all_seen, :all_stored)
     == :links_refused
-  expect plan_for(:sparse, unlinked, [full_file("a", 1, names: 2)]).verdict(true, true) == :fits
-  expect plan_for(:archive, unlinked, [full_file("a", 1)]).verdict(true, true) == :fits
+  expect plan_for(:sparse, unlinked, [full_file("a", 1, names: 2)]).verdict(:all_seen, :all_stored)
+    == :fits
+  expect plan_for(:archive, unlinked, [full_file("a", 1)]).verdict(:all_seen, :all_stored) == :fits
 }
 
 test "a symbolic link fails every method on a disk without them, after size and hard links" {
   method = each(Method.all)
-  saw_everything = each(true, false)
+  coverage = each(Coverage.all)
   items = [other_item("link", :symlink(1)), full_file("a", 10, names: 2)]
   full = Destination { ..roomy, has_symlinks: false, free: 0, max_files: 0 }
-  expect plan_for(method, full, items).verdict(saw_everything, true) == :symlinks_refused
+  expect plan_for(method, full, items).verdict(coverage, :all_stored) == :symlinks_refused
   expect plan_for(method, Destination { ..full, max_file_size: 9 }, items)
-      .verdict(saw_everything, true)
+      .verdict(coverage, :all_stored)
     == :file_too_large
   expect plan_for(method, Destination { ..full, has_hard_links: false }, items)
-      .verdict(saw_everything, true)
+      .verdict(coverage, :all_stored)
     == if method.keeps_links { :links_refused } else { :symlinks_refused }
 }
 
 test "a name that can't be stored fails every method, after symbolic links and before the rest" {
   method = each(Method.all)
-  saw_everything = each(true, false)
+  coverage = each(Coverage.all)
   items = [other_item("link", :symlink(1))]
   disk = each(roomy, Destination { ..roomy, free: 0, max_files: 0 })
-  expect plan_for(method, disk, items).verdict(saw_everything, false) == :names_refused
+  expect plan_for(method, disk, items).verdict(coverage, :some_refused) == :names_refused
 
   without_symlinks = Destination { ..disk, has_symlinks: false }
-  expect plan_for(method, without_symlinks, items).verdict(saw_everything, false)
+  expect plan_for(method, without_symlinks, items).verdict(coverage, :some_refused)
     == :symlinks_refused
 }
 

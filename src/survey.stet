@@ -163,7 +163,7 @@ spec fn names_met(linked: Linked, seen: Metadata) -> Int {
 
 fn Survey.visit(edit self, source: Source, entry: file_trees.WalkEntry, report: fn(Finding)) {
   // A name is only taken for a hard link to an earlier file if it has the same device and inode.
-  claim every key: (Int, Int) {
+  claim every key: Identity {
     @linked.get(key) == (old @linked).get(key) or any file_trees.metadata_of(_) returned found {
       found is some(seen) and key == (seen.device, seen.inode) and may_have_other_names(seen)
     }
@@ -194,7 +194,7 @@ fn Survey.meet(
   report: fn(Finding),
 ) -> Problems {
   // A source is matched up as any other name is, and a file keeps the data that it was first given.
-  claim every key: (Int, Int) {
+  claim every key: Identity {
     @linked.get(key) == (old @linked).get(key)
       or (key == (metadata.device, metadata.inode) and may_have_other_names(metadata))
   }

@@ -31,17 +31,18 @@ expect_exit 0 "$PROGRAM" tree/a tree/b --free 1.5M --method links
 expect_exit 1 "$PROGRAM" tree/a tree/b --free 1G --method links --no-hard-links
 
 # A FAT32 stick can't hold a symbolic link, even one that leads nowhere.
-fat32="--free 64GB --block-size 32K --max-file-size 4294967295 --no-holes --no-hard-links --no-symlinks"
+typed_limits="--free 64GB --block-size 32K --max-file-size 4294967295
+  --no-holes --no-hard-links --no-symlinks"
 mkdir photos
 echo x > photos/a
 ln -s photos shortcut
-expect_exit 1 "$PROGRAM" shortcut $fat32
-expect_exit 1 "$PROGRAM" shortcut tree/a $fat32
-expect_exit 0 "$PROGRAM" shortcut/ $fat32
-expect_exit 0 "$PROGRAM" shortcut/ tree/a $fat32
+expect_exit 1 "$PROGRAM" shortcut $typed_limits
+expect_exit 1 "$PROGRAM" shortcut tree/a $typed_limits
+expect_exit 0 "$PROGRAM" shortcut/ $typed_limits
+expect_exit 0 "$PROGRAM" shortcut/ tree/a $typed_limits
 for target in a nowhere; do
   ln -sf $target photos/link
-  expect_exit 1 "$PROGRAM" photos $fat32
+  expect_exit 1 "$PROGRAM" photos $typed_limits
   [ "$(grep -c 'no: it needs symbolic links$' out)" = 4 ] || { cat out; exit 1; }
 done
 
