@@ -204,6 +204,7 @@ fn Survey.meet(
   }
 
   claim every key, earlier in old @linked { @linked.get(key)?.kind == earlier.kind }
+  claim (result.attributes is not none) == (Attributes.list failed _)
 
   identity = (metadata.device, metadata.inode)
   has_links = metadata.kind != :folder and metadata.links > 1
@@ -252,6 +253,7 @@ fn describe(source: Source, place: Place, metadata: Metadata) -> (Item, Problems
   }
 
   claim every Attributes.list returned listed { result.0.attributes == listed }
+  claim (result.1.attributes is not none) == (Attributes.list failed _)
 
   var problems = Problems {}
   below = place.path_for_c()
