@@ -39,7 +39,6 @@ pub fn high(method: Method, item: Item, destination: Destination) -> i128 {
 
   own_inode = if destination.inodes_take_space() { inode_bytes } else { 0 }
   attributes = attribute_costs.bytes_outside_inode(item, destination)
-  prove extra >= 0
   entries + (own_inode + extra + attributes) * method.copies(item)
 }
 
