@@ -87,10 +87,10 @@ is itself shown as ".".
 ## What's proved, in short
 The compiler proves how the files that were found are counted and judged. Each block of data is
 counted once, a file above the size limit fails every method, and a "yes" is within the free space
-and the disk's limits. Finding the files and their holes is only tested. So is the overhead, which
-is an estimate that has only been compared with real copies on ext4. [What's proved](#whats-proved)
-and the sections after it have the full account, and [Limits](#limits) says where an answer can be
-wrong.
+and the limits that the report shows. Finding the files and their holes is only tested. So is the
+overhead, which is an estimate that has only been compared with real copies on ext4.
+[What's proved](#whats-proved) and the sections after it have the full account, and
+[Limits](#limits) says where an answer can be wrong.
 
 ## The destination
 `--help` lists all the options. In sizes, G and GiB are powers of 1,024, and GB is a power of 1,000.
